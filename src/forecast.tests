@@ -1,0 +1,40 @@
+const usual = erlang.Target { percent: 80.0, wait: 20s, handling: 3m }
+
+fn mistake_in(text: Str) -> Text {
+  _ = read(text, usual) catch e { return "{e.line}: {e.message}" }
+  "none"
+}
+
+test "each quarter gets its need, and the day may run past midnight" {
+  forecast = read("calls,time,note\n50,23:30,rush\n0,23:45\n0.5,0:00\n", usual)
+  expect forecast.day == Span { start: 1410, end: 1455 }
+  expect forecast.quarters.map(quarter => (quarter.span.start, quarter.span.end, quarter.need))
+    == [(1410, 1425, 14), (1425, 1440, 0), (1440, 1455, 1)]
+}
+
+test "a quarter can't be skipped, repeated or out of order" {
+  time = each("09:30", "09:00", "08:45", "09:16")
+  expect mistake_in("time,calls\n09:00,1\n{time},1\n")
+    == "3: expected the next quarter hour, 09:15, but found {time}"
+}
+
+test "calls have to be a number that isn't negative" {
+  calls = each("", "-1", "many", "nan", "1 200")
+  expect mistake_in("time,calls\n09:00,{calls}\n")
+    == "2: \"{calls}\" isn't a number of calls such as 12 or 12.5"
+}
+
+test "other mistakes" {
+  expect mistake_in("time,calls\n") == "1: the forecast has no rows"
+  expect mistake_in("09:00,4\n") == "1: no column is headed \"time\""
+  expect mistake_in("time,calls\n9am,4\n") == "2: \"9am\" isn't a time such as 09:15"
+  expect mistake_in("time,calls\n9:00,1e300\n")
+    == "2: these calls would keep over a million agents busy"
+}
+
+test "a forecast is at most a day" {
+  var text = "time,calls\n"
+  for quarter in 0..96 { text.add("{clock.time_text(360 + quarter * 15)},1\n") }
+  expect read(text, usual).day == Span { start: 360, end: 1800 }
+  expect mistake_in("{text}06:00,1\n") == "98: the forecast is longer than a day"
+}

@@ -1,0 +1,56 @@
+// Reads the CSV files that a spreadsheet saves.
+import csv
+
+// A mistake in one of the user's files.
+pub data Mistake { line: Int, message: Text }
+
+// The headings are in lower case, and neither they nor the cells have spaces around them.
+pub data Sheet { heading_line: Int, headings: List<Text>, rows: List<Row> }
+pub data Row { line: Int, cells: List<Text> }
+
+// Each row of the result has a cell for every heading. Empty rows are left out.
+pub fn read(text: Str) -> Sheet {
+  var reader = csv.reader(text, csv.guess_separator(text))
+  var rows = List<Row>()
+  while (reader.next() catch e { fail Mistake { line: e.line, message: "{e.kind.message()}" } }) {
+    cells: List<Text> = reader.row.map(cell => copy cell.trim())
+    if cells.any(cell => not cell.is_empty()) { rows.push(Row { line: reader.line, cells }) }
+  }
+
+  if rows.is_empty() { fail Mistake { line: 1, message: "the file is empty" } }
+  top = rows.remove(0)
+  headings = top.cells.map(heading => heading.lower_ascii())
+  for edit row in rows {
+    if row.cells.size > headings.size {
+      fail Mistake { line: row.line, message: "this row has more cells than there are headings" }
+    }
+
+    row.cells.grow_to(headings.size, "")
+  }
+
+  Sheet { heading_line: top.line, headings, rows }
+}
+
+// The position of the column that has this heading.
+pub fn Sheet.column(self, heading: Str) -> Int {
+  if @headings.count(each => each == heading) > 1 {
+    fail Mistake { line: @heading_line, message: "two columns are headed \"{heading}\"" }
+  }
+
+  @headings.find_where(each => each == heading)
+    else fail Mistake { line: @heading_line, message: "no column is headed \"{heading}\"" }
+}
+
+test "a spreadsheet's habits are accepted" {
+  sheet = read("\u{feff}Name; Shift\r\n\r\n Ana ;9:00-17:00\r\n;\r\nBo\r\n")
+  expect sheet.column("name") == 0 and sheet.column("shift") == 1
+  expect sheet.rows
+    == [Row { line: 3, cells: ["Ana", "9:00-17:00"] }, Row { line: 5, cells: ["Bo", ""] }]
+}
+
+test "a broken file is refused" {
+  expect read("\n") fails Mistake { line: 1, .. }
+  expect read("a,b\n1,2\n1,2,3\n") fails Mistake { line: 3, .. }
+  expect read("a,b\n1,\"2\n") fails Mistake { line: 2, .. }
+  expect read("\na,b,A\n").column(each("a", "c")) fails Mistake { line: 2, .. }
+}
