@@ -1,0 +1,85 @@
+// Reads the shifts and their breaks.
+import unicode
+import ./clock { Span }
+import ./sheet { Mistake, Row }
+
+// The whole break has to fit in `window`. A break that can't be moved is its own window.
+pub data Break { label: Text, span: Span, window: Span }
+
+pub data Shift { name: Text, span: Span, breaks: List<Break> }
+
+// Each shift is taken to start in the 24 hours before the end of `day`. Every column but the name
+// and the shift holds breaks, so that a heading that we don't know can't hide one.
+pub fn read(text: Str, day: Span) -> List<Shift> {
+  file = sheet.read(text)
+  name_column = file.column("name")
+  shift_column = file.column("shift")
+
+  var shifts = List<Shift>(), worked = Map<Text, List<Span>>()
+  for row in file.rows {
+    var shift = read_shift(row, name_column, shift_column, day)
+    for column, cell in row.cells {
+      if column == name_column or column == shift_column or cell.is_empty() { continue }
+      shift.breaks.push(read_break(cell, file.headings[column], shift, row.line))
+    }
+
+    edit spans = worked.get_or_insert(unicode.name_key(shift.name), [])
+    if spans.first_where(span => span.overlaps(shift.span)) is some(other) {
+      fail Mistake { line: row.line, message: "{shift.name} already works {other}" }
+    }
+
+    spans.push(shift.span)
+    shifts.push(shift)
+  }
+
+  shifts
+}
+
+// The shift has no breaks yet.
+fn read_shift(row: Row, name_column: Int, shift_column: Int, day: Span) -> Shift {
+  name = row.cells[name_column]
+  if name.is_empty() {
+    fail Mistake { line: row.line, message: "the name is missing" }
+  }
+
+  cell = row.cells[shift_column]
+  span = clock.parse_span(cell)
+    else fail Mistake { line: row.line, message: "\"{cell}\" isn't a shift such as 09:00-17:30" }
+  Shift { name, span: span.first_from(day.end - clock.minutes_per_day), breaks: [] }
+}
+
+// Reads a break that's to be added to `shift`.
+fn read_break(cell: Str, heading: Str, shift: Shift, line: Int) -> Break {
+  (written_span, written_window) = parse_break(cell) else {
+    message = "\"{cell}\" isn't a break such as 12:00-12:30 or 12:00-12:30 (11:30-14:00)"
+    fail Mistake { line, message }
+  }
+
+  span = written_span.first_from(shift.span.start)
+  window = written_window.first_from(shift.span.start)
+  if not shift.span.contains(span) {
+    fail Mistake { line, message: "the break {span} isn't inside the shift {shift.span}" }
+  }
+
+  if not shift.span.contains(window) {
+    fail Mistake { line, message: "the window {window} isn't inside the shift {shift.span}" }
+  }
+
+  if not window.contains(span) {
+    fail Mistake { line, message: "the break {span} isn't inside its window {window}" }
+  }
+
+  if shift.breaks.first_where(other => other.span.overlaps(span)) is some(other) {
+    fail Mistake { line, message: "the break {span} overlaps the break {other.span}" }
+  }
+
+  Break { label: if heading.is_empty() { "break" } else { heading }, span, window }
+}
+
+// Returns the break and its window.
+fn parse_break(cell: Str) -> (Span, Span)? {
+  (span_text, rest) = cell.cut('(')
+  span = try clock.parse_span(span_text)
+  window_text = rest else return (span, span)
+  (span, try clock.parse_span(try window_text.strip_suffix(")")))
+}

@@ -1,0 +1,59 @@
+const whole_day = Span { start: 0, end: 1440 }
+
+fn hours(start: Int, end: Int) -> Span { Span { start: start * 60, end: end * 60 } }
+
+fn mistake_in(rows: Str) -> Text {
+  _ = read("name,shift,break,lunch\n{rows}\n", whole_day) catch e { return "{e.line}: {e.message}" }
+  "none"
+}
+
+test "every other column holds breaks, which may have windows" {
+  text = "Tea,Name,Shift,Lunch,\n10:00-11:00,Ana,9:00-17:00,12:00-13:00 (11:00-14:00),15:00-16:00\n"
+  breaks: List<Break> = [
+    Break { label: "tea", span: hours(10, 11), window: hours(10, 11) },
+    Break { label: "lunch", span: hours(12, 13), window: hours(11, 14) },
+    Break { label: "break", span: hours(15, 16), window: hours(15, 16) },
+  ]
+
+  expect read(text, whole_day) == [Shift { name: "Ana", span: hours(9, 17), breaks }]
+}
+
+test "a roster may be empty, and a person may work a split shift" {
+  expect read("name,shift\n", whole_day).is_empty()
+  expect read("name,shift\nAna,9:00-12:00\nAna,12:00-15:00\n", whole_day).size == 2
+}
+
+test "a night shift starts in the forecast if it can, and otherwise before it" {
+  text = "name,shift,break\nAna,22:00-06:00,01:00-02:00 (23:00-03:00)\nBo,02:00-10:00\n"
+  tonight = read(text, whole_day)
+  expect tonight.map(shift => shift.span) == [hours(22, 30), hours(2, 10)]
+  expect tonight[0].breaks == [Break { label: "break", span: hours(25, 26), window: hours(23, 27) }]
+
+  expect read(text, hours(4, 12)).map(shift => shift.span) == [hours(-2, 6), hours(2, 10)]
+  expect read(text, hours(18, 30)).map(shift => shift.span) == [hours(22, 30), hours(26, 34)]
+}
+
+test "nobody can work two shifts at once" {
+  expect mistake_in("Ana,9:00-17:00\nANA,16:59-20:00") == "3: ANA already works 09:00–17:00"
+}
+
+test "a break has to fit its shift and its window, and be clear of the others" {
+  expect mistake_in("Ana,9:00-17:00,8:55-9:10")
+    == "2: the break 08:55–09:10 isn't inside the shift 09:00–17:00"
+  expect mistake_in("Ana,9:00-17:00,12:30-12:00")
+    == "2: the break 12:30–12:00 isn't inside the shift 09:00–17:00"
+  expect mistake_in("Ana,9:00-17:00,16:00-16:15 (15:00-17:15)")
+    == "2: the window 15:00–17:15 isn't inside the shift 09:00–17:00"
+  expect mistake_in("Ana,9:00-17:00,12:00-12:30 (11:00-12:15)")
+    == "2: the break 12:00–12:30 isn't inside its window 11:00–12:15"
+  expect mistake_in("Ana,9:00-17:00,12:00-12:15,12:14-13:00")
+    == "2: the break 12:14–13:00 overlaps the break 12:00–12:15"
+}
+
+test "a cell that can't be read is refused" {
+  expect mistake_in(",9:00-17:00") == "2: the name is missing"
+  expect mistake_in("Ana,early") == "2: \"early\" isn't a shift such as 09:00-17:30"
+  cell =
+    each("noon", "12:00", "12:00-12:30 (11:00-13:00", "12:00-12:30 ()", "9:00-9:15 10:00-10:15")
+  expect mistake_in("Ana,9:00-17:00,{cell}").starts_with("2: \"{cell}\" isn't a break")
+}
