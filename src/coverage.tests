@@ -1,0 +1,34 @@
+// The agents who are present in each quarter from 09:00 to 10:00.
+fn present(rows: Str) -> List<Int> {
+  demands = List.filled_by(4, at => Demand {
+    span: Span { start: 540 + at * 15, end: 555 + at * 15 },
+    calls: 1.0,
+    need: 1,
+  })
+
+  shifts = roster.read("name,shift,break,lunch\n{rows}", Span { start: 540, end: 600 })
+  Coverage(shifts, demands).quarters.map(quarter => Int(quarter.present))
+}
+
+test "a shift counts in the quarters that it fills" {
+  expect present("") == [0, 0, 0, 0]
+  expect present("Ana,9:15-9:45") == [0, 1, 1, 0]
+  expect present("Ana,9:01-9:59") == [0, 1, 1, 0]
+  expect present("Ana,22:00-9:30\nBo,9:15-17:00\nCy,10:00-17:00") == [1, 2, 1, 1]
+}
+
+test "a break takes its agent out of every quarter that it touches" {
+  expect present("Ana,8:00-12:00,9:15-9:30") == [1, 0, 1, 1]
+  expect present("Ana,8:00-12:00,9:14-9:16") == [0, 0, 1, 1]
+  expect present("Ana,8:00-12:00,9:20-9:21,9:50-10:20") == [1, 0, 1, 0]
+}
+
+test "two breaks in one quarter take their agent out once" {
+  expect present("Ana,8:00-12:00,9:00-9:05,9:10-9:15\nBo,8:00-12:00") == [1, 2, 2, 2]
+}
+
+test "a quarter is short, has agents to spare, or neither" {
+  (present, shortage, surplus) = each((1, 2, 0), (3, 0, 0), (7, 0, 4))
+  quarter = Quarter { span: Span { start: 0, end: 15 }, calls: 5.0, need: 3, present }
+  expect quarter.shortage() == shortage and quarter.surplus() == surplus
+}
