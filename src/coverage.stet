@@ -1,6 +1,6 @@
 // Sets the agents who are present against those who are needed.
 import ./clock { Span }
-import ./forecast { Demand }
+import ./forecast { Forecast }
 import ./roster { Shift }
 
 pub data Quarter { span: Span, calls: F64, need: Size, present: Size }
@@ -30,23 +30,27 @@ spec fn takes_calls(shift: Shift, minute: Int) -> Bool {
     and not any pause in shift.breaks { pause.span.start <= minute < pause.span.end }
 }
 
-pub type Coverage { pub readonly shifts: List<Shift>, pub readonly quarters: List<Quarter> }
+pub type Coverage {
+  pub readonly day: Span,
+  pub readonly shifts: List<Shift>,
+  pub readonly quarters: List<Quarter>,
+}
   claim every quarter in @quarters {
     quarter.present == @shifts.count(shift => is_present(shift, quarter.span))
   }
 
-pub fn Coverage.new(take shifts: List<Shift>, demands: [Demand]) -> Coverage {
-  claim result.shifts == old shifts and result.quarters.size == demands.size
-  claim every at, demand in demands {
+pub fn Coverage.new(take shifts: List<Shift>, expected: Forecast) -> Coverage {
+  claim result.shifts == old shifts and result.quarters.size == expected.quarters.size
+  claim every at, demand in expected.quarters {
     result.quarters[at].span == demand.span and result.quarters[at].need == demand.need
   }
 
-  quarters = demands.map(demand => Quarter {
+  quarters = expected.quarters.map(demand => Quarter {
     span: demand.span,
     calls: demand.calls,
     need: demand.need,
     present: shifts.count(shift => is_present(shift, demand.span)),
   })
 
-  Coverage { shifts, quarters }
+  Coverage { day: expected.day, shifts, quarters }
 }

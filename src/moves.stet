@@ -1,0 +1,124 @@
+// Suggests moving breaks out of shortages.
+//
+// A shift lead may take some suggestions and leave others. So a move may only use agents who are
+// spare before any move is made, and no two moves use the same spare agent or change the same
+// shift.
+import ./clock { Span }
+import ./coverage { Coverage, Quarter, is_present }
+import ./roster { Break, Shift }
+
+// `shift` and `pause` are positions in the roster, and in that shift's breaks.
+pub data Move { shift: Size, pause: Size, to: Span }
+
+data Candidate { move: Move, relief: Int, distance: Int }
+
+// Returns up to `limit` moves, the most helpful first.
+pub fn suggest(coverage: Coverage, limit: Size) -> List<Move> {
+  var moves = List<Move>()
+  while moves.size < limit {
+    move = best_move(coverage, moves) else break
+    moves.push(move)
+  }
+
+  moves
+}
+
+// Returns the roster as it would be after the moves.
+pub fn apply(shifts: [Shift], moves: [Move]) -> List<Shift> {
+  var moved = copy shifts
+  for move in moves { moved[move.shift].breaks[move.pause].span = move.to }
+  moved
+}
+
+// The move that gives the most relief after the `earlier` ones. Of those that tie, it's the
+// shortest, and then the first in the roster.
+fn best_move(coverage: Coverage, earlier: [Move]) -> Move? {
+  var best: Candidate? = none
+  for shift_at, shift in coverage.shifts {
+    if earlier.any(move => move.shift == shift_at) { continue }
+
+    for pause_at, pause in shift.breaks {
+      // No move of this break can do more than to free every quarter that it touches.
+      most = coverage.quarters.sum(quarter => {
+        if pause.span.overlaps(quarter.span) {
+          shortage_left(coverage, earlier, quarter)
+        } else {
+          0
+        }
+      })
+
+      for start in pause.window.start..=pause.window.end - pause.span.length() {
+        distance = (start - pause.span.start).abs()
+        if not beats(most, distance, best) { continue }
+
+        move = Move { shift: shift_at, pause: pause_at, to: pause.span.starting_at(start) }
+        if not is_allowed(coverage, move) or not is_affordable(coverage, earlier, move) { continue }
+
+        relief = relief_from(coverage, earlier, move)
+        if beats(relief, distance, best) { best = Candidate { move, relief, distance } }
+      }
+    }
+  }
+
+  best?.move
+}
+
+fn beats(relief: Int, distance: Int, best: Candidate?) -> Bool {
+  other = best else return relief > 0
+  relief > other.relief or (relief == other.relief and distance < other.distance)
+}
+
+// A break stays within the forecast, since nothing is known of the need outside it.
+fn is_allowed(coverage: Coverage, move: Move) -> Bool {
+  shift = coverage.shifts[move.shift]
+  shift.breaks[move.pause].window.contains(move.to)
+    and shift.span.contains(move.to)
+    and coverage.day.contains(move.to)
+    and not other_break_overlaps(shift, move.pause, move.to)
+}
+
+fn other_break_overlaps(shift: Shift, pause: Size, span: Span) -> Bool {
+  for at, other in shift.breaks {
+    if at != pause and other.span.overlaps(span) { return true }
+  }
+
+  false
+}
+
+// Whether each quarter that loses an agent still has one to spare, after the `earlier` moves.
+fn is_affordable(coverage: Coverage, earlier: [Move], move: Move) -> Bool {
+  coverage.quarters.all(quarter => {
+    not takes_agent(coverage.shifts, move, quarter.span)
+      or earlier.count(other => takes_agent(coverage.shifts, other, quarter.span))
+        < quarter.surplus()
+  })
+}
+
+// Each quarter that gains an agent counts for as many as it lacks, so deep shortages come first.
+fn relief_from(coverage: Coverage, earlier: [Move], move: Move) -> Int {
+  coverage.quarters.sum(quarter => {
+    if gives_agent(coverage.shifts, move, quarter.span) {
+      shortage_left(coverage, earlier, quarter)
+    } else {
+      0
+    }
+  })
+}
+
+fn shortage_left(coverage: Coverage, earlier: [Move], quarter: Quarter) -> Int {
+  gained = earlier.count(move => gives_agent(coverage.shifts, move, quarter.span))
+  max(quarter.shortage() - gained, 0)
+}
+
+fn takes_agent(shifts: [Shift], move: Move, quarter: Span) -> Bool {
+  move.to.overlaps(quarter) and shifts.get(move.shift) is some(shift) and is_present(shift, quarter)
+}
+
+fn gives_agent(shifts: [Shift], move: Move, quarter: Span) -> Bool {
+  shift = shifts.get(move.shift) else return false
+  pause = shift.breaks.get(move.pause) else return false
+  pause.span.overlaps(quarter)
+    and not move.to.overlaps(quarter)
+    and shift.span.contains(quarter)
+    and not other_break_overlaps(shift, move.pause, quarter)
+}
