@@ -1,3 +1,4 @@
+import random
 import ./forecast { Demand, Forecast }
 
 // A day that starts at 09:00, with these needs in its quarters.
@@ -54,4 +55,121 @@ test "the deepest shortage comes first, and the limit is kept" {
   expect suggested([2, 0, 0, 4], rows) == ["B 09:30–09:45", "A 09:15–09:30"]
   expect suggested([2, 0, 0, 4], rows, limit: 1) == ["B 09:30–09:45"]
   expect suggested([2, 0, 0, 4], rows, limit: 0).is_empty()
+}
+
+// A random two-hour day. Its times are multiples of five minutes, its shifts may stick out at
+// either end, and its needs are near the numbers present, so that moves often compete.
+fn random_day(seed: u64) -> Coverage {
+  var rng = random.new(seed), shifts = List<Shift>()
+  for _ in 0..2 + rng.below(5) {
+    span = Span { start: 510 + 5 * rng.below(9), end: 650 + 5 * rng.below(9) }
+    var breaks = List<Break>()
+    for _ in 0..rng.below(4) {
+      length = 5 + 5 * rng.below(6)
+      start = span.start + 5 * rng.below((span.length() - length) / 5 + 1)
+      pause = Span { start, end: start + length }
+      window = Span {
+        start: max(start - 5 * rng.below(16), span.start),
+        end: min(pause.end + 5 * rng.below(16), span.end),
+      }
+
+      if breaks.all(other => not other.span.overlaps(pause)) {
+        breaks.push(Break { label: "break", span: pause, window })
+      }
+    }
+
+    shifts.push(Shift { name: "someone", span, breaks })
+  }
+
+  needs: List<Size> = List.filled_by(8, at => {
+    Size(max(model_present(shifts, 540 + at * 15) + rng.below(5) - 2, 0))
+  })
+
+  Coverage(shifts, forecast_of(needs))
+}
+
+// The model goes minute by minute, and calls nothing that it checks.
+fn model_present(shifts: [Shift], start: Int) -> Int {
+  var present = 0
+  for shift in shifts {
+    var minutes_worked = 0
+    for minute in start..start + 15 {
+      is_resting = shift.breaks.any(pause => pause.span.start <= minute < pause.span.end)
+      if shift.span.start <= minute < shift.span.end and not is_resting { minutes_worked += 1 }
+    }
+
+    if minutes_worked == 15 { present += 1 }
+  }
+
+  present
+}
+
+fn model_shortages(day: Coverage, moves: [Move]) -> List<Int> {
+  var shifts = copy day.shifts
+  for move in moves { shifts[move.shift].breaks[move.pause].span = move.to }
+  day.quarters.map(quarter => max(quarter.need - model_present(shifts, quarter.span.start), 0))
+}
+
+// Every legal place for every break.
+fn model_options(day: Coverage) -> List<Move> {
+  var options = List<Move>()
+  for shift_at, shift in day.shifts {
+    for pause_at, pause in shift.breaks {
+      for start in max(pause.window.start, 540)..660 {
+        end = start + pause.span.end - pause.span.start
+        is_clear = shift.breaks.all(other => {
+          other == pause or other.span.end <= start or other.span.start >= end
+        })
+
+        if end <= min(pause.window.end, 660) and is_clear {
+          options.push(Move { shift: shift_at, pause: pause_at, to: Span { start, end } })
+        }
+      }
+    }
+  }
+
+  options
+}
+
+// The depths of the shortages that are eased, added up. It's none if any quarter gets worse.
+fn model_relief(before: [Int], after: [Int]) -> Int? {
+  var relief = 0
+  for at, shortage in before {
+    if after[at] > shortage { return none }
+    if after[at] < shortage { relief += shortage }
+  }
+
+  relief
+}
+
+test "the moves are legal, each helps, and any choice of them is safe" (seed: u64) {
+  day = random_day(seed)
+  moves = suggest(day, 6)
+  options = model_options(day)
+  for at, move in moves {
+    expect options.has(move)
+    expect model_shortages(day, moves[..at + 1]).sum() < model_shortages(day, moves[..at]).sum()
+  }
+
+  for choice in 0..1 << moves.size {
+    var taken = List<Move>()
+    for at, move in moves {
+      if (choice >> at) % 2 == 1 { taken.push(move) }
+    }
+
+    expect model_relief(model_shortages(day, []), model_shortages(day, taken)) is not none
+  }
+}
+
+test "the first move is the best that there is" (seed: u64) {
+  day = random_day(seed)
+  before = model_shortages(day, [])
+  reliefs =
+    model_options(day).filter_map(move => model_relief(before, model_shortages(day, [move])))
+  expect model_relief(before, model_shortages(day, suggest(day, 1))) == (reliefs.max() else 0)
+}
+
+test "the random days often have several moves" {
+  expect List.filled_by(200, seed => suggest(random_day(u64(seed)), 6).size).count(n => n >= 2)
+    >= 20
 }
