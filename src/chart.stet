@@ -1,20 +1,24 @@
 // Draws a day's coverage as SVG.
 import markup
-import ./coverage { Coverage }
+import ./coverage { Coverage, Quarter }
 import ./erlang { Target }
 import ./plot { Panel, left, right, width }
 
 const style: Html = embed "style.html"
 
 pub fn draw(title: Str, target: Target, coverage: Coverage) -> Text {
-  height = 470
+  height = 760
   svg: Html = """
     <svg xmlns="http://www.w3.org/2000/svg" width="{width}" height="{height}" viewBox="0 0 {width} {height}">
     <title>{title}</title>
     {style}<rect class='paper' width='{width}' height='{height}'/>
     <text class='title' x='{left}' y='44'>{title}</text>
-    <text class='note' x='{left}' y='68'>{describe_target(target)}</text>
-    {agents_panel(coverage, 130.0, 430.0)}</svg>
+    <text class='summary' x='{left}' y='72'>{describe_shortages(coverage)}</text>
+    <text class='note' x='{left}' y='94'>{describe_target(target)}</text>
+    {calls_panel(coverage, 142.0, 202.0)}
+    {agents_panel(coverage, 250.0, 530.0)}
+    {gap_panel(coverage, 596.0, 726.0)}
+    {tooltips(coverage, 142.0, 726.0)}</svg>
 
     """
   svg.xml()
@@ -23,6 +27,37 @@ pub fn draw(title: Str, target: Target, coverage: Coverage) -> Text {
 fn describe_target(target: Target) -> Text {
   "Agents needed, by Erlang C, to answer {target.percent}% of calls within {target.wait}"
     + " when the average call takes {target.handling}."
+}
+
+fn describe_shortages(coverage: Coverage) -> Text {
+  quarters = coverage.quarters
+  worst = quarters.min_by(quarter => -quarter.shortage())
+  if worst is some(quarter) and quarter.shortage() > 0 {
+    count = quarters.count(each => each.shortage() > 0)
+    return "Short in {count} of {quarters.size.with_noun("quarter hour", "quarter hours")},"
+      + " by {missing_hours(coverage)} in all. The worst is {quarter.span},"
+      + " with {quarter.present} present and {quarter.need} needed."
+  }
+
+  "Every quarter hour has the agents that it needs."
+}
+
+fn missing_hours(coverage: Coverage) -> Text {
+  minutes = coverage.quarters.sum(quarter => quarter.shortage() * quarter.span.length())
+  if minutes == 60 { "1 agent-hour" } else { "{F64(minutes) / 60.0} agent-hours" }
+}
+
+fn calls_panel(coverage: Coverage, top: F64, bottom: F64) -> Html {
+  most = max(coverage.quarters.map(quarter => quarter.calls).max() else 0.0, 1.0)
+  step = plot.round_step(most, 3)
+  panel = Panel(coverage.day, top, bottom, 0.0, most, step)
+
+  var svg = panel.axis("Calls expected", step)
+  for quarter in coverage.quarters {
+    svg.add(panel.bar("calls", quarter.span, 0.0, quarter.calls))
+  }
+
+  svg
 }
 
 fn agents_panel(coverage: Coverage, top: F64, bottom: F64) -> Html {
@@ -41,5 +76,61 @@ fn agents_panel(coverage: Coverage, top: F64, bottom: F64) -> Html {
   svg.add(panel.steps("need", quarters.map(quarter => (quarter.span, Int(quarter.need)))))
   svg.add(panel.steps("present", quarters.map(quarter => (quarter.span, Int(quarter.present)))))
   svg.add(plot.time_labels(coverage.day, bottom + 18.0))
+  svg.add(plot.legend(top, [
+    :line("need", "Needed"),
+    :line("present", "Present"),
+    :area("shortage", "Shortage"),
+    :area("surplus", "Surplus"),
+  ]))
+
   svg
+}
+
+// The shortages and surpluses on a scale of their own, since in a large center they're too thin to
+// read from the panel above.
+fn gap_panel(coverage: Coverage, top: F64, bottom: F64) -> Html {
+  quarters = coverage.quarters
+  deepest = F64(quarters.map(quarter => quarter.shortage()).max() else 0)
+  highest = F64(quarters.map(quarter => quarter.surplus()).max() else 0)
+  label_room = max(deepest + highest, 1.0) * 0.15
+  step = plot.round_step(deepest + highest + label_room, 5)
+  panel = Panel(coverage.day, top, bottom, -deepest - label_room, highest, step)
+
+  var svg = panel.axis("Present minus needed", step)
+  for quarter in quarters {
+    (shortage, surplus) = (F64(quarter.shortage()), F64(quarter.surplus()))
+    if shortage > 0.0 {
+      svg.add(panel.bar("shortage bar", quarter.span, -shortage, 0.0))
+    }
+
+    if surplus > 0.0 {
+      svg.add(panel.bar("surplus bar", quarter.span, 0.0, surplus))
+    }
+  }
+
+  // Each run of short quarters is labeled at its deepest.
+  for run in quarters.split_where(quarter => quarter.shortage() == 0) {
+    worst = run.min_by(quarter => -quarter.shortage()) else continue
+    x = plot.px(plot.middle_x(coverage.day, worst.span))
+    y = plot.px(panel.y(F64(-worst.shortage())) + 12.0)
+    svg.add("<text class='depth middle' x='{x}' y='{y}'>−{worst.shortage()}</text>\n")
+  }
+
+  svg.add(plot.time_labels(coverage.day, bottom + 18.0))
+  svg
+}
+
+// A clear column over each quarter, which gives its numbers when it's pointed at.
+fn tooltips(coverage: Coverage, top: F64, bottom: F64) -> Html {
+  var svg: Html = ""
+  for quarter in coverage.quarters {
+    column = plot.box("column", coverage.day, quarter.span, top, bottom)
+    svg.add("<g><title>{describe_quarter(quarter)}</title>{column}</g>")
+  }
+
+  svg
+}
+
+fn describe_quarter(quarter: Quarter) -> Text {
+  "{quarter.span}: calls {quarter.calls}, needed {quarter.need}, present {quarter.present}"
 }

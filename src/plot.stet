@@ -13,6 +13,8 @@ pub fn x(day: Span, minute: Int) -> F64 {
   left + (right - left) * F64(minute - day.start) / F64(day.length())
 }
 
+pub fn middle_x(day: Span, span: Span) -> F64 { (x(day, span.start) + x(day, span.end)) / 2.0 }
+
 pub fn Panel.y(self, value: F64) -> F64 {
   @bottom - (@bottom - @top) * (value - @low) / (@high - @low)
 }
@@ -100,6 +102,26 @@ pub fn time_labels(day: Span, y: F64) -> Html {
   for minute in marked_minutes(day) {
     label = clock.time_text(minute)
     svg.add("<text class='tick middle' x='{px(x(day, minute))}' y='{y}'>{label}</text>\n")
+  }
+
+  svg
+}
+
+// An entry in a legend holds the class to draw its sample in, and its label.
+pub type Key = line(Text, Text) | area(Text, Text)
+
+// A row of keys, at the right of the heading of the panel that starts at `top`.
+pub fn legend(top: F64, keys: [Key]) -> Html {
+  var svg: Html = "", at = right
+  for key in reverse keys {
+    (:line(_, label) | :area(_, label)) = key
+    at -= 36.0 + 6.5 * F64(label.size)
+    sample: Html = match key {
+      :line(class, _) => "<path class='{class}' d='M{at},{top - 16.0} h18'/>"
+      :area(class, _) => "<path class='{class}' d='M{at},{top - 22.0} h18 v12 h-18 z'/>"
+    }
+
+    svg.add("{sample}<text class='note' x='{at + 24.0}' y='{top - 12.0}'>{label}</text>\n")
   }
 
   svg
