@@ -1,13 +1,19 @@
 // Draws a day's coverage as SVG.
 import markup
+import ./arrows
 import ./coverage { Coverage, Quarter }
 import ./erlang { Target }
+import ./moves { Move }
 import ./plot { Panel, left, right, width }
 
 const style: Html = embed "style.html"
 
-pub fn draw(title: Str, target: Target, coverage: Coverage) -> Text {
-  height = 760
+// A day's coverage, and what it would be `after` all the suggested moves.
+pub data Outlook { coverage: Coverage, suggested: List<Move>, after: Coverage }
+
+pub fn draw(title: Str, target: Target, outlook: Outlook) -> Text {
+  coverage = outlook.coverage
+  height = 836 + outlook.suggested.size * arrows.lane_height
   svg: Html = """
     <svg xmlns="http://www.w3.org/2000/svg" width="{width}" height="{height}" viewBox="0 0 {width} {height}">
     <title>{title}</title>
@@ -16,8 +22,9 @@ pub fn draw(title: Str, target: Target, coverage: Coverage) -> Text {
     <text class='summary' x='{left}' y='72'>{describe_shortages(coverage)}</text>
     <text class='note' x='{left}' y='94'>{describe_target(target)}</text>
     {calls_panel(coverage, 142.0, 202.0)}
-    {agents_panel(coverage, 250.0, 530.0)}
+    {agents_panel(outlook, 250.0, 530.0)}
     {gap_panel(coverage, 596.0, 726.0)}
+    {moves_panel(outlook, 794.0)}
     {tooltips(coverage, 142.0, 726.0)}</svg>
 
     """
@@ -60,11 +67,13 @@ fn calls_panel(coverage: Coverage, top: F64, bottom: F64) -> Html {
   svg
 }
 
-fn agents_panel(coverage: Coverage, top: F64, bottom: F64) -> Html {
-  quarters = coverage.quarters
-  most = F64(quarters.map(quarter => max(quarter.need, quarter.present)).max() else 0) + 1.0
-  step = plot.round_step(most, 8)
-  panel = Panel(coverage.day, top, bottom, 0.0, most, step)
+fn agents_panel(outlook: Outlook, top: F64, bottom: F64) -> Html {
+  day = outlook.coverage.day
+  quarters = outlook.coverage.quarters
+  counts = (quarters + outlook.after.quarters).map(quarter => max(quarter.need, quarter.present))
+  most = F64(counts.max() else 0) + 1.0
+  step = plot.round_step(most, 10)
+  panel = Panel(day, top, bottom, 0.0, most, step)
 
   var svg = panel.axis("Agents", step)
   for quarter in quarters {
@@ -75,14 +84,22 @@ fn agents_panel(coverage: Coverage, top: F64, bottom: F64) -> Html {
 
   svg.add(panel.steps("need", quarters.map(quarter => (quarter.span, Int(quarter.need)))))
   svg.add(panel.steps("present", quarters.map(quarter => (quarter.span, Int(quarter.present)))))
-  svg.add(plot.time_labels(coverage.day, bottom + 18.0))
-  svg.add(plot.legend(top, [
+  for at, after in outlook.after.quarters {
+    if after.present != quarters[at].present {
+      svg.add(panel.steps("after", [(after.span, Int(after.present))]))
+    }
+  }
+
+  var keys: List<plot.Key> = [
     :line("need", "Needed"),
     :line("present", "Present"),
     :area("shortage", "Shortage"),
     :area("surplus", "Surplus"),
-  ]))
+  ]
 
+  if not outlook.suggested.is_empty() { keys.push(:line("after", "Present after moves")) }
+  svg.add(plot.legend(top, keys))
+  svg.add(plot.time_labels(day, bottom + 18.0))
   svg
 }
 
@@ -118,6 +135,21 @@ fn gap_panel(coverage: Coverage, top: F64, bottom: F64) -> Html {
 
   svg.add(plot.time_labels(coverage.day, bottom + 18.0))
   svg
+}
+
+fn moves_panel(outlook: Outlook, top: F64) -> Html {
+  if outlook.suggested.is_empty() {
+    return "<text class='heading' x='{left}' y='{top - 12.0}'>No break moves are suggested</text>"
+  }
+
+  note = "Each is safe with or without the others. Together they cut the shortage from"
+    + " {missing_hours(outlook.coverage)} to {missing_hours(outlook.after)}."
+  note_y = top + F64(outlook.suggested.size * arrows.lane_height) + 20.0
+  """
+    <text class='heading' x='{left}' y='{top - 12.0}'>Suggested break moves</text>
+    {arrows.lanes(outlook.coverage, outlook.suggested, top)}
+    <text class='note' x='{left}' y='{note_y}'>{note}</text>
+    """
 }
 
 // A clear column over each quarter, which gives its numbers when it's pointed at.

@@ -9,7 +9,7 @@ data Level { need: Agents, present: Agents }
 type Levels = List<Level> where 1 <= it.size <= 96
 
 // A day from 09:00 that has these numbers.
-fn day_of(levels: [Level]) -> Coverage {
+fn day_of(levels: [Level]) -> Outlook {
   var shifts = List<Shift>(), quarters = List<Demand>()
   for at, level in levels {
     span = Span { start: 540 + at * 15, end: 555 + at * 15 }
@@ -17,7 +17,9 @@ fn day_of(levels: [Level]) -> Coverage {
     for _ in 0..level.present { shifts.push(Shift { name: "someone", span, breaks: [] }) }
   }
 
-  Coverage(shifts, Forecast { day: Span { start: 540, end: 540 + levels.size * 15 }, quarters })
+  day = Span { start: 540, end: 540 + levels.size * 15 }
+  coverage = Coverage(shifts, Forecast { day, quarters })
+  Outlook { coverage, suggested: [], after: coverage }
 }
 
 fn between(text: Str, opening: Str, closing: Str) -> Str {

@@ -6,8 +6,11 @@ import ./chart
 import ./coverage { Coverage }
 import ./erlang
 import ./forecast
+import ./moves
 import ./roster
 import ./sheet { Mistake }
+
+type MoveCount = Int where 0 <= it <= 20  // The spec asks for a few.
 
 // Draws a day's calls against the staff on duty, as SVG.
 data Options {
@@ -16,6 +19,7 @@ data Options {
   handling: erlang.HandlingTime,  // the average handling time, such as 270s
   target: erlang.Percent,  // the percentage of calls to answer in time, such as 80
   wait: erlang.WaitTime,  // how soon those calls have to be answered, such as 20s
+  max_moves: MoveCount = 5,  // the most break moves to suggest
   title: Text = "Calls against staff on duty",  // the chart's heading
   out: cli.File?,  // save the chart here instead of printing it
 }
@@ -26,6 +30,7 @@ Options is cli.Cli {
   handling as "--handling TIME",
   target as "--target PERCENT",
   wait as "--within TIME",
+  max_moves as "--moves N",
   out as "-o --out FILE"
 }
 
@@ -60,7 +65,11 @@ fn run(options: Options) {
 
   expected = forecast.read(calls_text, target) catch e { fail mistake_in(options.calls, e) }
   shifts = roster.read(roster_text, expected.day) catch e { fail mistake_in(options.roster, e) }
-  svg = chart.draw(options.title, target, Coverage(shifts, expected))
+
+  coverage = Coverage(shifts, expected)
+  suggested = moves.suggest(coverage, options.max_moves)
+  after = Coverage(moves.apply(coverage.shifts, suggested), expected)
+  svg = chart.draw(options.title, target, chart.Outlook { coverage, suggested, after })
   io.save_or_print(out, add => add(svg)) catch e { fail not_written(e) }
 }
 

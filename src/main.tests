@@ -70,3 +70,34 @@ test "a target that makes no sense is refused" with scenarios {
     expect result.stderr.contains(message)
   })
 }
+
+// Each quarter is 368 pixels wide, from 64.
+test "a move is drawn from the shortage to the surplus, with its effect" with scenarios {
+  with_tool(() => {
+    svg = run_command("calls.csv roster.csv {target}").stdout
+    expect svg.contains("<title>09:15–09:30: calls 2, needed 2, present 1</title>")
+    expect svg.contains(">Ana</tspan>, break: 09:15–09:30 → 09:30–09:45<")
+    expect svg.contains("<rect class='old' x='432' y='818' width='368' ")
+    expect svg.contains("<rect class='new' x='800' y='818' width='368' ")
+    expect svg.contains("<rect class='window' x='64' y='818' width='1104' ")
+    expect svg.contains("<path class='arrow' d='M616,817 Q800,791 984,817'/>")
+    expect svg.contains("from 0.25 agent-hours to 0 agent-hours.")
+    expect svg.count("<polyline class='after'") == 2
+  })
+}
+
+test "moves can be turned off" with scenarios {
+  with_tool(() => {
+    svg = run_command("calls.csv roster.csv {target} --moves 0").stdout
+    expect svg.contains("No break moves are suggested") and not svg.contains("class='arrow'")
+  })
+}
+
+test "a break that starts before the forecast is drawn from the chart's edge" with scenarios {
+  with_tool(() => {
+    write_file("early.csv", "name,shift,lunch\nA&B,8:00-12:00,8:55-9:05 (8:00-11:00)\n")
+    svg = run_command("calls.csv early.csv {target}").stdout
+    expect svg.contains(">A&amp;B</tspan>, lunch: 08:55–09:05 → 09:30–09:40<")
+    expect svg.contains("<rect class='old' x='64' y='818' width='122.67' ")
+  })
+}

@@ -115,7 +115,7 @@ pub fn legend(top: F64, keys: [Key]) -> Html {
   var svg: Html = "", at = right
   for key in reverse keys {
     (:line(_, label) | :area(_, label)) = key
-    at -= 36.0 + 6.5 * F64(label.size)
+    at -= 44.0 + 6.0 * F64(label.size)
     sample: Html = match key {
       :line(class, _) => "<path class='{class}' d='M{at},{top - 16.0} h18'/>"
       :area(class, _) => "<path class='{class}' d='M{at},{top - 22.0} h18 v12 h-18 z'/>"

@@ -1,0 +1,72 @@
+// Draws each suggested move in a lane of its own, as an arrow from the break's old place to its
+// new.
+import markup
+import ./clock { Span }
+import ./coverage { Coverage }
+import ./moves { Move }
+import ./plot { left, px, right }
+
+pub const lane_height = 46
+
+const arrowhead: Html = """
+  <marker id='arrowhead' viewBox='0 0 10 10' refX='8' refY='5' markerWidth='5' markerHeight='5' orient='auto'><path class='new' d='M0,0 L10,5 L0,10 z'/></marker>
+  """
+
+pub fn lanes(coverage: Coverage, suggested: [Move], top: F64) -> Html {
+  var svg = arrowhead
+  svg.add(plot.hour_lines(coverage.day, top, top + F64(suggested.size * lane_height)))
+  svg.add(plot.legend(top, [
+    :area("window", "Allowed window"),
+    :area("old", "Rostered"),
+    :area("new", "Suggested"),
+  ]))
+
+  for at, move in suggested { svg.add(lane(coverage, move, top + F64(at * lane_height))) }
+  svg
+}
+
+fn lane(coverage: Coverage, move: Move, top: F64) -> Html {
+  day = coverage.day
+  shift = coverage.shifts[move.shift]
+  pause = shift.breaks[move.pause]
+  (bar_top, bar_bottom) = (top + 24.0, top + 38.0)
+
+  window = visible_part(pause.window, day)
+  from = visible_part(pause.span, day)
+  var svg = plot.box("window", day, window, bar_top, bar_bottom)
+  svg.add(plot.box("new", day, move.to, bar_top, bar_bottom))
+  svg.add(plot.box("old", day, from, bar_top, bar_bottom))
+  svg.add(arrow(plot.middle_x(day, from), plot.middle_x(day, move.to), bar_top - 1.0))
+
+  label: Html = "<tspan class='name'>{shift.name}</tspan>, {pause.label}: {pause.span} → {move.to}"
+  length = shift.name.char_count() + pause.label.char_count() + 30
+  svg.add(caption(label, 7.0 * F64(length), day, window, bar_bottom - 2.0))
+  svg
+}
+
+// A break that's worth moving touches the day, though it or its window may stick out.
+fn visible_part(span: Span, day: Span) -> Span {
+  Span { start: max(span.start, day.start), end: min(span.end, day.end) }
+}
+
+fn arrow(from: F64, to: F64, y: F64) -> Html {
+  // A move of a few pixels is stretched, so that its direction can be seen.
+  stretch = max(14.0 - (to - from).abs(), 0.0) / 2.0 * if to > from { 1.0 } else { -1.0 }
+  (tail, tip) = (px(from - stretch), px(to + stretch))
+  bend = px((tail + tip) / 2.0)
+  "<path class='arrow' d='M{tail},{y} Q{bend},{y - 26.0} {tip},{y}'/>\n"
+}
+
+// The caption goes beside the window if there's room, and otherwise at the top of the lane.
+fn caption(label: Html, width: F64, day: Span, window: Span, y: F64) -> Html {
+  (before, after) = (px(plot.x(day, window.start) - 10.0), px(plot.x(day, window.end) + 10.0))
+  if after + width <= right {
+    return "<text class='caption' x='{after}' y='{y}'>{label}</text>\n"
+  }
+
+  if before - width >= left {
+    return "<text class='caption end' x='{before}' y='{y}'>{label}</text>\n"
+  }
+
+  "<text class='caption' x='{left}' y='{y - 29.0}'>{label}</text>\n"
+}
