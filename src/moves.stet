@@ -37,30 +37,48 @@ fn best_move(coverage: Coverage, earlier: [Move]) -> Move? {
   for shift_at, shift in coverage.shifts {
     if earlier.any(move => move.shift == shift_at) { continue }
 
-    for pause_at, pause in shift.breaks {
-      // No move of this break can do more than to free every quarter that it touches.
-      most = coverage.quarters.sum(quarter => {
-        if pause.span.overlaps(quarter.span) {
-          shortage_left(coverage, earlier, quarter)
-        } else {
-          0
-        }
-      })
-
-      for start in pause.window.start..=pause.window.end - pause.span.length() {
-        distance = (start - pause.span.start).abs()
-        if not beats(most, distance, best) { continue }
-
-        move = Move { shift: shift_at, pause: pause_at, to: pause.span.starting_at(start) }
-        if not is_allowed(coverage, move) or not is_affordable(coverage, earlier, move) { continue }
-
-        relief = relief_from(coverage, earlier, move)
-        if beats(relief, distance, best) { best = Candidate { move, relief, distance } }
-      }
+    for pause_at in 0..shift.breaks.size {
+      if better_move(coverage, earlier, shift_at, pause_at, best) is some(better) { best = better }
     }
   }
 
   best?.move
+}
+
+// The best move of one break, if that beats `rival`.
+fn better_move(
+  coverage: Coverage,
+  earlier: [Move],
+  shift_at: Size,
+  pause_at: Size,
+  rival: Candidate?,
+) -> Candidate? {
+  pause = coverage.shifts[shift_at].breaks[pause_at]
+
+  // No move of this break can do more than to free every quarter that it touches.
+  most = coverage.quarters.sum(quarter => {
+    if pause.span.overlaps(quarter.span) { shortage_left(coverage, earlier, quarter) } else { 0 }
+  })
+
+  if not beats(most, 0, rival) { return none }
+
+  var best: Candidate? = none, next_start = pause.window.start
+  while next_start + pause.span.length() <= pause.window.end {
+    move = Move { shift: shift_at, pause: pause_at, to: pause.span.starting_at(next_start) }
+    distance = (next_start - pause.span.start).abs()
+    next_start += 1
+    if not beats(most, distance, best else rival) or not is_allowed(coverage, move) { continue }
+
+    if overdrawn_quarter(coverage, earlier, move) is some(blocked) {
+      next_start = blocked.end  // Every start before this would touch it too.
+      continue
+    }
+
+    relief = relief_from(coverage, earlier, move)
+    if beats(relief, distance, best else rival) { best = Candidate { move, relief, distance } }
+  }
+
+  best
 }
 
 fn beats(relief: Int, distance: Int, best: Candidate?) -> Bool {
@@ -85,13 +103,15 @@ fn other_break_overlaps(shift: Shift, pause: Size, span: Span) -> Bool {
   false
 }
 
-// Whether each quarter that loses an agent still has one to spare, after the `earlier` moves.
-fn is_affordable(coverage: Coverage, earlier: [Move], move: Move) -> Bool {
-  coverage.quarters.all(quarter => {
-    not takes_agent(coverage.shifts, move, quarter.span)
-      or earlier.count(other => takes_agent(coverage.shifts, other, quarter.span))
-        < quarter.surplus()
+// A quarter that the move would take an agent from, though the `earlier` moves leave none to spare.
+fn overdrawn_quarter(coverage: Coverage, earlier: [Move], move: Move) -> Span? {
+  shifts = coverage.shifts
+  overdrawn = coverage.quarters.first_where(quarter => {
+    takes_agent(shifts, move, quarter.span)
+      and earlier.count(other => takes_agent(shifts, other, quarter.span)) >= quarter.surplus()
   })
+
+  overdrawn?.span
 }
 
 // Each quarter that gains an agent counts for as many as it lacks, so deep shortages come first.
