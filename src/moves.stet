@@ -3,6 +3,8 @@
 // A shift lead may take some suggestions and leave others. So a move may only use agents who are
 // spare before any move is made, and no two moves use the same spare agent or change the same
 // shift.
+part moves_proofs
+
 import ./clock { Span }
 import ./coverage { Coverage, Quarter, is_present }
 import ./roster { Break, Shift }
@@ -14,8 +16,17 @@ data Candidate { move: Move, relief: Int, distance: Int }
 
 // Returns up to `limit` moves, the most helpful first.
 pub fn suggest(coverage: Coverage, limit: Size) -> List<Move> {
+  claim result.size <= limit
+  claim every move in result { is_legal(coverage, move) }
+  claim has_one_move_per_shift(result)
+  claim uses_only_spare_agents(coverage, result)
+
   var moves = List<Move>()
   while moves.size < limit {
+    invariant moves.size <= limit and has_one_move_per_shift(moves)
+    invariant every move in moves { is_legal(coverage, move) }
+    invariant uses_only_spare_agents(coverage, moves)
+
     move = best_move(coverage, moves) else break
     moves.push(move)
   }
@@ -25,19 +36,32 @@ pub fn suggest(coverage: Coverage, limit: Size) -> List<Move> {
 
 // Returns the roster as it would be after the moves.
 pub fn apply(shifts: [Shift], moves: [Move]) -> List<Shift> {
+  claim result == applied(shifts, moves)
+
   var moved = copy shifts
-  for move in moves { moved[move.shift].breaks[move.pause].span = move.to }
+  for at, move in moves {
+    invariant moved == applied(shifts, moves[..at])
+
+    moved[move.shift].breaks[move.pause].span = move.to
+  }
+
   moved
 }
 
 // The move that gives the most relief after the `earlier` ones. Of those that tie, it's the
 // shortest, and then the first in the roster.
 fn best_move(coverage: Coverage, earlier: [Move]) -> Move? {
+  claim if result is some(move) { can_follow(coverage, earlier, move) }
+
   var best: Candidate? = none
   for shift_at, shift in coverage.shifts {
+    invariant if best is some(found) { can_follow(coverage, earlier, found.move) }
+
     if earlier.any(move => move.shift == shift_at) { continue }
 
     for pause_at in 0..shift.breaks.size {
+      invariant if best is some(found) { can_follow(coverage, earlier, found.move) }
+
       if better_move(coverage, earlier, shift_at, pause_at, best) is some(better) { best = better }
     }
   }
@@ -53,6 +77,9 @@ fn better_move(
   pause_at: Size,
   rival: Candidate?,
 ) -> Candidate? {
+  require every other in earlier { other.shift != shift_at }
+  claim if result is some(found) { can_follow(coverage, earlier, found.move) }
+
   pause = coverage.shifts[shift_at].breaks[pause_at]
 
   // No move of this break can do more than to free every quarter that it touches.
@@ -64,6 +91,8 @@ fn better_move(
 
   var best: Candidate? = none, next_start = pause.window.start
   while next_start + pause.span.length() <= pause.window.end {
+    invariant if best is some(found) { can_follow(coverage, earlier, found.move) }
+
     move = Move { shift: shift_at, pause: pause_at, to: pause.span.starting_at(next_start) }
     distance = (next_start - pause.span.start).abs()
     next_start += 1

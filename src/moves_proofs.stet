@@ -1,0 +1,114 @@
+// What the suggestions promise, and why it holds.
+part of moves
+
+// The break keeps its length, stays in its window, its shift and the forecast, and is clear of the
+// shift's other breaks.
+pub spec fn is_legal(coverage: Coverage, move: Move) -> Bool {
+  shift = coverage.shifts.get(move.shift) else return false
+  pause = shift.breaks.get(move.pause) else return false
+  (start, end) = (move.to.start, move.to.end)
+  end - start == pause.span.end - pause.span.start
+    and pause.window.start <= start
+    and end <= pause.window.end
+    and shift.span.start <= start
+    and end <= shift.span.end
+    and coverage.day.start <= start
+    and end <= coverage.day.end
+    and every at, other in shift.breaks {
+      at == move.pause or other.span.end <= start or end <= other.span.start
+    }
+}
+
+pub spec fn has_one_move_per_shift(moves: [Move]) -> Bool {
+  every at, move in moves {
+    every before in 0..at { moves[before].shift != move.shift }
+  }
+}
+
+pub spec fn uses_only_spare_agents(coverage: Coverage, moves: [Move]) -> Bool {
+  every quarter in coverage.quarters {
+    agents_taken(coverage.shifts, moves, quarter.span) <= max(quarter.present - quarter.need, 0)
+  }
+}
+
+// Whichever shifts' suggestions are declined, a quarter that had enough agents still does, and one
+// that was short has no fewer.
+pub proof fn no_choice_creates_or_deepens_a_shortage(
+  coverage: Coverage,
+  limit: Size,
+  declined: Set<Int>,
+  quarter: Quarter,
+) {
+  require coverage.quarters.has(quarter)
+  claim headcount(
+    applied(coverage.shifts, suggest(coverage, limit).filter(move => not declined.has(move.shift))),
+    quarter.span,
+  ) >= min(quarter.present, quarter.need)
+
+  suggested = suggest(coverage, limit)
+  taken = suggested.filter(move => not declined.has(move.shift))
+  shifts = coverage.shifts
+  prove agents_taken(shifts, taken, quarter.span) <= agents_taken(shifts, suggested, quarter.span)
+  only_taken_agents_leave(shifts, taken, quarter.span)
+  prove staying(shifts, applied(shifts, taken), quarter.span)
+    <= headcount(applied(shifts, taken), quarter.span)
+}
+
+// Each move costs a quarter at most the one agent that it takes.
+proof fn only_taken_agents_leave(shifts: [Shift], moves: [Move], quarter: Span) {
+  claim staying(shifts, applied(shifts, moves), quarter)
+    >= headcount(shifts, quarter) - agents_taken(shifts, moves, quarter)
+
+  last = moves.last() else return
+  earlier = moves[..moves.size - 1]
+  only_taken_agents_leave(shifts, earlier, quarter)
+  if last.shift >= shifts.size { return }
+  before = applied(shifts, earlier)
+  after = applied(shifts, moves)
+  count_differs_at(
+    range_list(0, shifts.size),
+    last.shift,
+    at => stays(shifts, before, at, quarter),
+    at => stays(shifts, after, at, quarter),
+  )
+}
+
+spec fn can_follow(coverage: Coverage, earlier: [Move], move: Move) -> Bool {
+  is_legal(coverage, move)
+    and (every other in earlier { other.shift != move.shift })
+    and every quarter in coverage.quarters {
+      if takes_agent(coverage.shifts, move, quarter.span) {
+        agents_taken(coverage.shifts, earlier, quarter.span) < quarter.present - quarter.need
+      }
+    }
+}
+
+pub spec fn applied(shifts: [Shift], moves: [Move]) -> [Shift] {
+  claim result.size == shifts.size
+
+  last = moves.last() else return shifts
+  before = applied(shifts, moves[..moves.size - 1])
+  shift = before.get(last.shift) else return before
+  pause = shift.breaks.get(last.pause) else return before
+  breaks = shift.breaks.with_item_at(last.pause, Break { ..pause, span: last.to })
+  before.with_item_at(last.shift, Shift { ..shift, breaks })
+}
+
+spec fn headcount(shifts: [Shift], quarter: Span) -> Int {
+  shifts.count(shift => is_present(shift, quarter))
+}
+
+spec fn agents_taken(shifts: [Shift], moves: [Move], quarter: Span) -> Int {
+  moves.count(move => takes_agent(shifts, move, quarter))
+}
+
+// The agents who are present in both rosters.
+spec fn staying(before: [Shift], after: [Shift], quarter: Span) -> Int {
+  range_list(0, before.size).count(at => stays(before, after, at, quarter))
+}
+
+spec fn stays(before: [Shift], after: [Shift], at: Int, quarter: Span) -> Bool {
+  0 <= at < min(before.size, after.size)
+    and is_present(before[at], quarter)
+    and is_present(after[at], quarter)
+}
