@@ -12,19 +12,25 @@ import ./roster { Break, Shift }
 // `shift` and `pause` are positions in the roster, and in that shift's breaks.
 pub data Move { shift: Size, pause: Size, to: Span }
 
-data Candidate { move: Move, relief: Int, distance: Int }
+data Candidate { move: Move, relief: Int, distance: Int } where relief > 0
 
 // Returns up to `limit` moves, the most helpful first.
 pub fn suggest(coverage: Coverage, limit: Size) -> List<Move> {
   claim result.size <= limit
-  claim every move in result { is_legal(coverage, move) }
+  claim every move in result {
+    is_legal(coverage, move) and eases_a_shortage(coverage, move)
+  }
+
   claim has_one_move_per_shift(result)
   claim uses_only_spare_agents(coverage, result)
 
   var moves = List<Move>()
   while moves.size < limit {
     invariant moves.size <= limit and has_one_move_per_shift(moves)
-    invariant every move in moves { is_legal(coverage, move) }
+    invariant every move in moves {
+      is_legal(coverage, move) and eases_a_shortage(coverage, move)
+    }
+
     invariant uses_only_spare_agents(coverage, moves)
 
     move = best_move(coverage, moves) else break
@@ -145,6 +151,8 @@ fn overdrawn_quarter(coverage: Coverage, earlier: [Move], move: Move) -> Span? {
 
 // Each quarter that gains an agent counts for as many as it lacks, so deep shortages come first.
 fn relief_from(coverage: Coverage, earlier: [Move], move: Move) -> Int {
+  claim if result > 0 { eases_a_shortage(coverage, move) }
+
   coverage.quarters.sum(quarter => {
     if gives_agent(coverage.shifts, move, quarter.span) {
       shortage_left(coverage, earlier, quarter)
@@ -164,6 +172,8 @@ fn takes_agent(shifts: [Shift], move: Move, quarter: Span) -> Bool {
 }
 
 fn gives_agent(shifts: [Shift], move: Move, quarter: Span) -> Bool {
+  claim if result { brings_back(shifts, move, quarter) }
+
   shift = shifts.get(move.shift) else return false
   pause = shift.breaks.get(move.pause) else return false
   pause.span.overlaps(quarter)

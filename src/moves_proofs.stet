@@ -19,6 +19,19 @@ pub spec fn is_legal(coverage: Coverage, move: Move) -> Bool {
     }
 }
 
+pub spec fn eases_a_shortage(coverage: Coverage, move: Move) -> Bool {
+  any quarter in coverage.quarters {
+    quarter.present < quarter.need and brings_back(coverage.shifts, move, quarter.span)
+  }
+}
+
+// The move's agent is away in this quarter, and would be present after it.
+spec fn brings_back(shifts: [Shift], move: Move, quarter: Span) -> Bool {
+  move.shift < shifts.size
+    and not is_present(shifts[move.shift], quarter)
+    and is_present(applied(shifts, [move])[move.shift], quarter)
+}
+
 pub spec fn has_one_move_per_shift(moves: [Move]) -> Bool {
   every at, move in moves {
     every before in 0..at { moves[before].shift != move.shift }
@@ -75,6 +88,7 @@ proof fn only_taken_agents_leave(shifts: [Shift], moves: [Move], quarter: Span) 
 
 spec fn can_follow(coverage: Coverage, earlier: [Move], move: Move) -> Bool {
   is_legal(coverage, move)
+    and eases_a_shortage(coverage, move)
     and (every other in earlier { other.shift != move.shift })
     and every quarter in coverage.quarters {
       if takes_agent(coverage.shifts, move, quarter.span) {
