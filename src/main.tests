@@ -101,3 +101,28 @@ test "a break that starts before the forecast is drawn from the chart's edge" wi
     expect svg.contains("<rect class='old' x='64' y='818' width='122.67' ")
   })
 }
+
+// Changes one byte of either file, or cuts the file there.
+test "damaged input is charted or refused, and never crashes" (
+  is_roster: Bool,
+  position: u16,
+  new_byte: u8?,
+) with scenarios {
+  with_tool(() => {
+    name = if is_roster { "roster.csv" } else { "calls.csv" }
+    var bytes = (read_file(name) else panic("the file is there")).into_bytes()
+    at = Int(position) % bytes.size
+    if new_byte is some(byte) { bytes[at] = byte } else { bytes.truncate(at) }
+    write_file(name, bytes)
+
+    result = run_command("calls.csv roster.csv {target}")
+    if bytes.utf8() is none {
+      expect result.exit_code == 2 and result.stderr.contains("UTF-8")
+    } else if result.stderr.is_empty() {
+      expect result.exit_code == 0 and result.stdout.ends_with("</svg>\n")
+    } else {
+      expect result.exit_code == 1 and result.stdout.is_empty()
+      expect result.stderr.starts_with("coverage: {name}:")
+    }
+  })
+}
