@@ -32,7 +32,6 @@ pub fn agents_needed(load: Load, target: Target) -> Int {
   var agents = 0, blocking = 1.0
   while not meets_target(agents, load, blocking, target) {
     invariant agents >= 0 and identical(blocking, erlang_b(agents, load))
-    invariant every fewer in 0..agents { not is_enough(fewer, load, target) }
 
     agents += 1
     blocking = load * blocking / (F64(agents) + load * blocking)

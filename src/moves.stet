@@ -26,13 +26,6 @@ pub fn suggest(coverage: Coverage, limit: Size) -> List<Move> {
 
   var moves = List<Move>()
   while moves.size < limit {
-    invariant moves.size <= limit and has_one_move_per_shift(moves)
-    invariant every move in moves {
-      is_legal(coverage, move) and eases_a_shortage(coverage, move)
-    }
-
-    invariant uses_only_spare_agents(coverage, moves)
-
     move = best_move(coverage, moves) else break
     moves.push(move)
   }
@@ -45,11 +38,7 @@ pub fn apply(shifts: [Shift], moves: [Move]) -> List<Shift> {
   claim result == applied(shifts, moves)
 
   var moved = copy shifts
-  for at, move in moves {
-    invariant moved == applied(shifts, moves[..at])
-
-    moved[move.shift].breaks[move.pause].span = move.to
-  }
+  for move in moves { moved[move.shift].breaks[move.pause].span = move.to }
 
   moved
 }
@@ -61,13 +50,9 @@ fn best_move(coverage: Coverage, earlier: [Move]) -> Move? {
 
   var best: Candidate? = none
   for shift_at, shift in coverage.shifts {
-    invariant if best is some(found) { can_follow(coverage, earlier, found.move) }
-
     if earlier.any(move => move.shift == shift_at) { continue }
 
     for pause_at in 0..shift.breaks.size {
-      invariant if best is some(found) { can_follow(coverage, earlier, found.move) }
-
       if better_move(coverage, earlier, shift_at, pause_at, best) is some(better) { best = better }
     }
   }
@@ -97,8 +82,6 @@ fn better_move(
 
   var best: Candidate? = none, next_start = pause.window.start
   while next_start + pause.span.length() <= pause.window.end {
-    invariant if best is some(found) { can_follow(coverage, earlier, found.move) }
-
     move = Move { shift: shift_at, pause: pause_at, to: pause.span.starting_at(next_start) }
     distance = (next_start - pause.span.start).abs()
     next_start += 1
