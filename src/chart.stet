@@ -142,8 +142,9 @@ fn moves_panel(outlook: Outlook, top: F64) -> Html {
     return "<text class='heading' x='{left}' y='{top - 12.0}'>No break moves are suggested</text>"
   }
 
-  note = "Each is safe with or without the others. Together they cut the shortage from"
-    + " {missing_hours(outlook.coverage)} to {missing_hours(outlook.after)}."
+  note =
+    "No move creates or deepens a shortage, whichever you take. In all, the shortage falls from"
+      + " {missing_hours(outlook.coverage)} to {missing_hours(outlook.after)}."
   note_y = top + F64(outlook.suggested.size * arrows.lane_height) + 20.0
   """
     <text class='heading' x='{left}' y='{top - 12.0}'>Suggested break moves</text>
