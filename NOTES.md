@@ -7,9 +7,22 @@
 
 ## Rules that must always hold
 1. The need is the smallest whole number of agents that meets the target under Erlang C.
-2. Nobody is counted as present while on a break or off shift, nobody is counted twice, and everyone else is counted.
+2. Nobody is counted as present while on a break or off shift, nobody is counted twice, and every shift that fills a quarter is counted.
 3. A moved break keeps its length, stays in its allowed window and its shift, and doesn't run into another break.
 4. No suggested move creates or deepens a shortage, whichever of the suggestions I take.
 5. Every suggested move eases a shortage.
 6. The chart shades the shortages and surpluses that the numbers give, and no others.
 7. A mistake in my files is reported with its line, and never drawn as if it were right.
+
+## Other rules
+- A quarter with no calls needs nobody. Any other needs more agents than its load in erlangs, however long callers may wait.
+- A target that's met exactly is met. The share of late calls gets one part in a trillion of slack, so that rounding can't decide a tie.
+- The target has to be above 0% and below 100%, since no number of agents reaches 100% under the formula.
+- A quarter whose calls would keep over a million agents busy is refused as a mistake.
+- Each shift is taken to start in the 24 hours before the forecast ends. Days have no clock changes, so a forecast that skips or repeats an hour is refused.
+- A name may have several shifts if they don't overlap, and names are compared without case. Each shift is counted separately, so a handover in the middle of a quarter counts for neither side.
+- A break has to be inside its window, and the window inside its shift. Breaks may touch, before or after a move, but can't overlap.
+- Moves are chosen one at a time. The next is the one whose eased shortages add up to the most agents, then the shortest, and then the first in the roster.
+- A move never relies on an agent that another move frees, so swaps and chains of moves aren't suggested.
+- A break is never moved outside the forecast's hours, where the need is unknown.
+- `--out` can't name one of the two input files.
