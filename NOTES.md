@@ -20,7 +20,7 @@
 - The target has to be above 0% and below 100%, since no number of agents reaches 100% under the formula.
 - A quarter whose calls would keep over a million agents busy is refused as a mistake.
 - Each shift is taken to start in the 24 hours before the forecast ends. Days have no clock changes, so a forecast that skips or repeats an hour is refused.
-- A name may have several shifts if they don't overlap, and names are compared without case. Each shift is counted separately, so a handover in the middle of a quarter counts for neither side.
+- A name may have several shifts if they don't overlap. Names are compared without case, invisible characters, or the kind and number of spaces between their words, and one with nothing to see is missing. Each shift is counted separately, so a handover in the middle of a quarter counts for neither side.
 - A break has to be inside its window, and the window inside its shift. Breaks may touch, before or after a move, but can't overlap.
 - Moves are chosen one at a time. The next is the one whose eased shortages add up to the most agents, then the shortest, and then the first in the roster.
 - A move never relies on an agent that another move frees, so swaps and chains of moves aren't suggested.

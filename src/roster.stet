@@ -23,7 +23,7 @@ pub fn read(text: Str, day: Span) -> List<Shift> {
       shift.breaks.push(read_break(cell, file.headings[column], shift, row.line))
     }
 
-    edit spans = worked.get_or_insert(unicode.name_key(shift.name), [])
+    edit spans = worked.get_or_insert(person(shift.name), [])
     if spans.first_where(span => span.overlaps(shift.span)) is some(other) {
       fail Mistake { line: row.line, message: "{shift.name} already works {other}" }
     }
@@ -35,10 +35,21 @@ pub fn read(text: Str, day: Span) -> List<Shift> {
   shifts
 }
 
+// Who a name stands for. Case, the spacing of its words and characters that can't be seen make no
+// difference, since a shift lead couldn't tell such names apart.
+fn person(name: Str) -> Text {
+  var visible = ""
+  for char in name.chars {
+    if not unicode.is_default_ignorable(char) { visible.push_char(char) }
+  }
+
+  unicode.name_key(unicode.words(visible).join(" "))
+}
+
 // The shift has no breaks yet.
 fn read_shift(row: Row, name_column: Int, shift_column: Int, day: Span) -> Shift {
   name = row.cells[name_column]
-  if name.is_empty() {
+  if person(name).is_empty() {
     fail Mistake { line: row.line, message: "the name is missing" }
   }
 

@@ -37,6 +37,30 @@ test "nobody can work two shifts at once" {
   expect mistake_in("Ana,9:00-17:00\nANA,16:59-20:00") == "3: ANA already works 09:00–17:00"
 }
 
+test "a name is the same person however it's spaced or typed" {
+  name = each(
+    "Zoé  B",
+    "Zoé\tB",
+    "Zoé\u{a0}B",
+    "Zoé\u{3000}B\u{a0}",
+    "Zoé \u{200b} B",
+    "\u{feff}Zo\u{ad}é B",
+    "ZOE\u{301} b",
+  )
+
+  expect mistake_in("Zoé B,9:00-17:00\n{name},9:00-17:00") == "3: {name} already works 09:00–17:00"
+  expect mistake_in("{name},9:00-17:00\nZoé B,9:00-17:00") == "3: Zoé B already works 09:00–17:00"
+}
+
+test "names that look different are different people" {
+  name = each("Zoe B", "ZoéB", "Zoé B.", "Zoé C", "B Zoé", "Zoé")
+  expect read("name,shift\nZoé B,9:00-17:00\n{name},9:00-17:00\n", whole_day).size == 2
+}
+
+test "a name that can't be seen is missing" {
+  expect mistake_in("{each("\u{a0}", "\u{200b}")},9:00-17:00") == "2: the name is missing"
+}
+
 test "a break has to fit its shift and its window, and be clear of the others" {
   expect mistake_in("Ana,9:00-17:00,8:55-9:10")
     == "2: the break 08:55–09:10 isn't inside the shift 09:00–17:00"
