@@ -1,5 +1,5 @@
 import ./clock { Span }
-import ./forecast { Demand, Forecast }
+import ./forecast
 import ./roster { Shift }
 
 const usual = Target { percent: 80.0, wait: 20s, handling: 3m }
@@ -10,15 +10,13 @@ type Levels = List<Level> where 1 <= it.size <= 96
 
 // A day from 09:00 that has these numbers.
 fn day_of(levels: [Level]) -> Outlook {
-  var shifts = List<Shift>(), quarters = List<Demand>()
+  var shifts = List<Shift>()
   for at, level in levels {
     span = Span { start: 540 + at * 15, end: 555 + at * 15 }
-    quarters.push(Demand { span, calls: 2.5, need: level.need })
     for _ in 0..level.present { shifts.push(Shift { name: "someone", span, breaks: [] }) }
   }
 
-  day = Span { start: 540, end: 540 + levels.size * 15 }
-  coverage = Coverage(shifts, Forecast { day, quarters })
+  coverage = Coverage(shifts, forecast.with_needs(levels.map(level => Size(level.need))))
   Outlook { coverage, suggested: [], after: coverage }
 }
 

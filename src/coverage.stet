@@ -35,14 +35,19 @@ pub type Coverage {
   pub readonly shifts: List<Shift>,
   pub readonly quarters: List<Quarter>,
 }
+  claim @day.end == @day.start + 15 * @quarters.size
+  claim every at, quarter in @quarters { forecast.is_quarter_of(@day.start, at, quarter.span) }
   claim every quarter in @quarters {
     quarter.present == @shifts.count(shift => is_present(shift, quarter.span))
   }
 
 pub fn Coverage.new(take shifts: List<Shift>, expected: Forecast) -> Coverage {
-  claim result.shifts == old shifts and result.quarters.size == expected.quarters.size
+  claim result.shifts == old shifts and result.day == expected.day
+  claim result.quarters.size == expected.quarters.size
   claim every at, demand in expected.quarters {
-    result.quarters[at].span == demand.span and result.quarters[at].need == demand.need
+    result.quarters[at].span == demand.span
+      and identical(result.quarters[at].calls, demand.calls)
+      and result.quarters[at].need == demand.need
   }
 
   quarters = expected.quarters.map(demand => Quarter {

@@ -1,14 +1,8 @@
 // The agents who are present in each quarter from 09:00 to 10:00.
 fn present(rows: Str) -> List<Int> {
-  quarters = List.filled_by(4, at => forecast.Demand {
-    span: Span { start: 540 + at * 15, end: 555 + at * 15 },
-    calls: 1.0,
-    need: 1,
-  })
-
-  day = Span { start: 540, end: 600 }
-  shifts = roster.read("name,shift,break,lunch\n{rows}", day)
-  Coverage(shifts, Forecast { day, quarters }).quarters.map(quarter => Int(quarter.present))
+  expected = forecast.with_needs([1, 1, 1, 1])
+  shifts = roster.read("name,shift,break,lunch\n{rows}", expected.day)
+  Coverage(shifts, expected).quarters.map(quarter => Int(quarter.present))
 }
 
 test "a shift counts in the quarters that it fills" {

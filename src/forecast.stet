@@ -8,8 +8,15 @@ const max_quarters = clock.minutes_per_day / quarter_minutes
 
 pub data Demand { span: Span, calls: F64, need: Size }
 
-// The quarters follow one another without a gap, and fill `day`.
-pub data Forecast { day: Span, quarters: List<Demand> }
+pub type Forecast { pub readonly day: Span, pub readonly quarters: List<Demand> }
+  // The quarters follow one another without a gap, and fill the day.
+  claim @day.end == @day.start + 15 * @quarters.size and @quarters.size <= 96
+  claim every at, quarter in @quarters { is_quarter_of(@day.start, at, quarter.span) }
+
+// `span` is the quarter hour at this position in a day that begins at `start`.
+pub spec fn is_quarter_of(start: Int, at: Int, span: Span) -> Bool {
+  span.start == start + 15 * at and span.end == span.start + 15
+}
 
 pub fn read(text: Str, target: erlang.Target) -> Forecast {
   file = sheet.read(text)
@@ -17,7 +24,12 @@ pub fn read(text: Str, target: erlang.Target) -> Forecast {
   calls_column = file.column("calls")
 
   var quarters = List<Demand>()
-  for row in file.rows {
+  for at, row in file.rows {
+    invariant quarters.size == at and at <= 96
+    invariant every done, quarter in quarters {
+      is_quarter_of(quarters[0].span.start, done, quarter.span)
+    }
+
     line = row.line
     if quarters.size == max_quarters {
       fail Mistake { line, message: "the forecast is longer than a day" }

@@ -38,3 +38,15 @@ test "a forecast is at most a day" {
   expect read(text, usual).day == Span { start: 360, end: 1800 }
   expect mistake_in("{text}06:00,1\n") == "98: the forecast is longer than a day"
 }
+
+// For other modules' tests: a day from 09:00 with these needs in its quarters, and 2.5 calls in
+// each.
+pub fn with_needs(needs: [Size]) -> Forecast {
+  quarters = List.filled_by(needs.size, at => Demand {
+    span: Span { start: 540 + at * 15, end: 555 + at * 15 },
+    calls: 2.5,
+    need: needs[at],
+  })
+
+  Forecast { day: Span { start: 540, end: 540 + needs.size * 15 }, quarters }
+}

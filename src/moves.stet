@@ -7,6 +7,7 @@ part moves_proofs
 
 import ./clock { Span }
 import ./coverage { Coverage, Quarter, is_present }
+import ./forecast
 import ./roster { Break, Shift }
 
 // `shift` and `pause` are positions in the roster, and in that shift's breaks.

@@ -1,20 +1,8 @@
 import random
-import ./forecast { Demand, Forecast }
-
-// A day that starts at 09:00, with these needs in its quarters.
-fn forecast_of(needs: [Size]) -> Forecast {
-  quarters = List.filled_by(needs.size, at => Demand {
-    span: Span { start: 540 + at * 15, end: 555 + at * 15 },
-    calls: 1.0,
-    need: needs[at],
-  })
-
-  Forecast { day: Span { start: 540, end: 540 + needs.size * 15 }, quarters }
-}
 
 // Each row is a shift and its breaks, and the agents are called A, B, C and so on.
 fn suggested(needs: [Size], rows: [Str], limit: Size = 5) -> List<Text> {
-  expected = forecast_of(needs)
+  expected = forecast.with_needs(needs)
   var text = "name,shift,break,lunch\n"
   for at, row in rows { text.add("{Char(u8(65 + at))},{row}\n") }
   shifts = roster.read(text, expected.day)
@@ -85,7 +73,7 @@ fn random_day(seed: u64) -> Coverage {
     Size(max(model_present(shifts, 540 + at * 15) + rng.below(5) - 2, 0))
   })
 
-  Coverage(shifts, forecast_of(needs))
+  Coverage(shifts, forecast.with_needs(needs))
 }
 
 // The model goes minute by minute, and calls nothing that it checks.

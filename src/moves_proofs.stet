@@ -67,6 +67,22 @@ pub proof fn no_choice_creates_or_deepens_a_shortage(
     <= headcount(applied(shifts, taken), quarter.span)
 }
 
+// No break is sent to a minute whose need is unknown.
+pub proof fn breaks_move_only_into_forecast_quarters(
+  shifts: List<Shift>,
+  expected: forecast.Forecast,
+  limit: Size,
+  move: Move,
+  minute: Int,
+) {
+  require suggest(Coverage(shifts, expected), limit).has(move)
+  require move.to.start <= minute < move.to.end
+  claim any quarter in expected.quarters { quarter.span.start <= minute < quarter.span.end }
+
+  holder = expected.quarters[(minute - expected.day.start) / 15]
+  prove holder.span.start <= minute < holder.span.end
+}
+
 // Each move costs a quarter at most the one agent that it takes.
 proof fn only_taken_agents_leave(shifts: [Shift], moves: [Move], quarter: Span) {
   claim staying(shifts, applied(shifts, moves), quarter)
