@@ -23,8 +23,7 @@ pub fn offered_load(calls: F64, period: Duration, handling: HandlingTime) -> Loa
 }
 
 pub fn agents_needed(load: Load, target: Target) -> Int {
-  claim result >= 0 and is_enough(result, load, target)
-  claim every fewer in 0..result { not is_enough(fewer, load, target) }
+  claim is_fewest_enough(result, load, target)
 
   if load == 0.0 { return 0 }
 
@@ -48,6 +47,12 @@ fn meets_target(agents: Int, load: Load, blocking: F64, target: Target) -> Bool 
   waiting = F64(agents) * blocking / (spare + load * blocking)  // This is Erlang C.
   late = waiting * (-spare * target.wait.float_seconds() / target.handling.float_seconds()).exp()
   late <= (100.0 - target.percent) / 100.0 * (1.0 + tie_slack)
+}
+
+pub spec fn is_fewest_enough(agents: Int, load: Load, target: Target) -> Bool {
+  agents >= 0
+    and is_enough(agents, load, target)
+    and every fewer in 0..agents { not is_enough(fewer, load, target) }
 }
 
 // With no calls, none is answered late.

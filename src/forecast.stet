@@ -1,7 +1,7 @@
 // Reads the expected calls, and works out the agents that each quarter hour needs.
 import ./clock { Span }
 import ./erlang
-import ./sheet { Mistake }
+import ./sheet { Mistake, Row, Sheet }
 
 pub const quarter_minutes = 15
 const max_quarters = clock.minutes_per_day / quarter_minutes
@@ -19,13 +19,17 @@ pub spec fn is_quarter_of(start: Int, at: Int, span: Span) -> Bool {
 }
 
 pub fn read(text: Str, target: erlang.Target) -> Forecast {
+  claim if succeeds {
+    sheet.read(text) returns file and matches_rows(result.quarters, file, file.rows, target)
+  }
+
   file = sheet.read(text)
   time_column = file.column("time")
   calls_column = file.column("calls")
 
   var quarters = List<Demand>()
   for at, row in file.rows {
-    invariant quarters.size == at and at <= 96
+    invariant at <= 96 and matches_rows(quarters, file, file.rows[..at], target)
     invariant every done, quarter in quarters {
       is_quarter_of(quarters[0].span.start, done, quarter.span)
     }
@@ -63,4 +67,21 @@ fn read_quarter(cell: Str, previous: Span?, line: Int) -> Span {
 fn read_calls(cell: Str, line: Int) -> F64 {
   if cell.to_float() is some(calls) and calls >= 0.0 { return calls }
   fail Mistake { line, message: "\"{cell}\" isn't a number of calls such as 12 or 12.5" }
+}
+
+// Each row has its own quarter, at the row's time, with the row's calls and the need for them.
+spec fn matches_rows(quarters: [Demand], file: Sheet, rows: [Row], target: erlang.Target) -> Bool {
+  quarters.size == rows.size and every at, quarter in quarters {
+    clock.parse_time(file.cell(rows[at], "time")) is some(time)
+      and (quarter.span.start - time) % (24 * 60) == 0
+      and file.cell(rows[at], "calls").to_float() is some(calls)
+      and identical(quarter.calls, calls)
+      and has_need_for_its_calls(quarter, target)
+  }
+}
+
+// The load is the seconds of work that arrive in the quarter, over the 900 seconds that it lasts.
+spec fn has_need_for_its_calls(quarter: Demand, target: erlang.Target) -> Bool {
+  erlang.Load.of(quarter.calls * target.handling.float_seconds() / 900.0) is some(load)
+    and erlang.is_fewest_enough(quarter.need, load, target)
 }

@@ -5,10 +5,16 @@ import csv
 pub data Mistake { line: Int, message: Text }
 
 // The headings are in lower case, and neither they nor the cells have spaces around them.
-pub data Sheet { heading_line: Int, headings: List<Text>, rows: List<Row> }
+pub type Sheet {
+  pub readonly heading_line: Int,
+  pub readonly headings: List<Text>,
+  pub readonly rows: List<Row>,
+}
+  claim every row in @rows { row.cells.size == @headings.size }
+
 pub data Row { line: Int, cells: List<Text> }
 
-// Each row of the result has a cell for every heading. Empty rows are left out.
+// Empty rows are left out, and short ones are filled with empty cells.
 pub fn read(text: Str) -> Sheet {
   var reader = csv.reader(text, csv.guess_separator(text))
   var rows = List<Row>()
@@ -33,12 +39,26 @@ pub fn read(text: Str) -> Sheet {
 
 // The position of the column that has this heading.
 pub fn Sheet.column(self, heading: Str) -> Int {
+  claim if succeeds {
+    0 <= result < @headings.size and @headings[result] == heading
+  }
+
+  claim if succeeds {
+    every at, other in @headings { other != heading or at == result }
+  }
+
   if @headings.count(each => each == heading) > 1 {
     fail Mistake { line: @heading_line, message: "two columns are headed \"{heading}\"" }
   }
 
   @headings.find_where(each => each == heading)
     else fail Mistake { line: @heading_line, message: "no column is headed \"{heading}\"" }
+}
+
+// The row's cell under this heading.
+pub spec fn Sheet.cell(self, row: Row, heading: Str) -> Str {
+  column = @headings.find_where(each => each == heading) else return ""
+  row.cells.get(column) else ""
 }
 
 test "a spreadsheet's habits are accepted" {
