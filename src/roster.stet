@@ -1,7 +1,10 @@
 // Reads the shifts and their breaks.
+part roster_proofs
+
 import unicode
 import ./clock { Span }
-import ./sheet { Mistake, Row }
+import ./coverage
+import ./sheet { Mistake, Row, Sheet }
 
 // The whole break has to fit in `window`. A break that can't be moved is its own window.
 pub data Break { label: Text, span: Span, window: Span }
@@ -11,14 +14,23 @@ pub data Shift { name: Text, span: Span, breaks: List<Break> }
 // Each shift is taken to start in the 24 hours before the end of `day`. Every column but the name
 // and the shift holds breaks, so that a heading that we don't know can't hide one.
 pub fn read(text: Str, day: Span) -> List<Shift> {
+  claim if succeeds {
+    sheet.read(text) returns file and matches_rows(result, file, file.rows, day)
+  }
+
   file = sheet.read(text)
   name_column = file.column("name")
   shift_column = file.column("shift")
 
   var shifts = List<Shift>(), worked = Map<Text, List<Span>>()
-  for row in file.rows {
+  for at, row in file.rows {
+    invariant matches_rows(shifts, file, file.rows[..at], day)
+
     var shift = read_shift(row, name_column, shift_column, day)
     for column, cell in row.cells {
+      invariant matches_shift_cells(shift, file, row, day)
+      invariant matches_break_cells(shift, break_cells(file, row, column))
+
       if column == name_column or column == shift_column or cell.is_empty() { continue }
       shift.breaks.push(read_break(cell, file.headings[column], shift, row.line))
     }
@@ -61,6 +73,11 @@ fn read_shift(row: Row, name_column: Int, shift_column: Int, day: Span) -> Shift
 
 // Reads a break that's to be added to `shift`.
 fn read_break(cell: Str, heading: Str, shift: Shift, line: Int) -> Break {
+  claim if succeeds { matches_break_cell(result, cell, shift.span) }
+  claim if succeeds {
+    every other in shift.breaks { is_apart(other.span, result.span) }
+  }
+
   (written_span, written_window) = parse_break(cell) else {
     message = "\"{cell}\" isn't a break such as 12:00-12:30 or 12:00-12:30 (11:30-14:00)"
     fail Mistake { line, message }

@@ -1,0 +1,86 @@
+// What reading a roster promises, and why it holds.
+part of roster
+
+// If the clock shows a time within a break that's written in a row, then that row's agent isn't
+// counted, whichever day the shift and the break were placed on.
+pub proof fn nobody_is_counted_during_a_written_break(
+  text: Str,
+  day: Span,
+  quarter: Span,
+  minute: Int,
+  at: Size,
+  column: Size,
+) {
+  require sheet.read(text) returns _ and read(text, day) returns _
+  require quarter.start <= minute < quarter.end
+
+  spec file = sheet.read(text)
+
+  require at < file.rows.size and column < file.headings.size
+  require file.headings[column] != "name" and file.headings[column] != "shift"
+  require file.rows[at].cells[column] != ""
+
+  claim parse_break(file.rows[at].cells[column]) is some((written, _))
+    and if (minute - written.start).floor_mod(24 * 60) < written.end - written.start {
+      not coverage.is_present(read(text, day)[at], quarter)
+    }
+
+  break_cell_is_listed(file, file.rows[at], file.headings.size, column)
+}
+
+proof fn break_cell_is_listed(file: Sheet, row: Row, columns: Int, column: Size) {
+  require column < columns and column < row.cells.size and column < file.headings.size
+  require file.headings[column] != "name" and file.headings[column] != "shift"
+  require row.cells[column] != ""
+  claim break_cells(file, row, columns).has(row.cells[column])
+
+  if column < columns - 1 { break_cell_is_listed(file, row, columns - 1, column) }
+}
+
+// Each row has its own shift, with all of the row's breaks and no others.
+spec fn matches_rows(shifts: [Shift], file: Sheet, rows: [Row], day: Span) -> Bool {
+  shifts.size == rows.size and every at, shift in shifts {
+    matches_shift_cells(shift, file, rows[at], day)
+      and matches_break_cells(shift, break_cells(file, rows[at], file.headings.size))
+  }
+}
+
+spec fn matches_shift_cells(shift: Shift, file: Sheet, row: Row, day: Span) -> Bool {
+  shift.name == file.cell(row, "name")
+    and clock.parse_span(file.cell(row, "shift")) is some(written)
+    and has_same_clock_times(shift.span, written)
+    and day.end - 24 * 60 <= shift.span.start < day.end
+    and shift.span.end - shift.span.start <= 24 * 60
+}
+
+// The cells in the row's first `columns` that are filled in, apart from its name and its shift.
+spec fn break_cells(file: Sheet, row: Row, columns: Int) -> [Text] {
+  if columns <= 0 { return [] }
+
+  earlier = break_cells(file, row, columns - 1)
+  cell = row.cells.get(columns - 1) else return earlier
+  heading = file.headings.get(columns - 1) else return earlier
+  if heading == "name" or heading == "shift" or cell == "" { earlier } else { earlier + [cell] }
+}
+
+spec fn matches_break_cells(shift: Shift, cells: [Text]) -> Bool {
+  shift.breaks.size == cells.size and every at, pause in shift.breaks {
+    matches_break_cell(pause, cells[at], shift.span)
+      and every before in 0..at { is_apart(shift.breaks[before].span, pause.span) }
+  }
+}
+
+// A shift lasts a day at most, so being inside it settles which day a break and its window are on.
+spec fn matches_break_cell(pause: Break, cell: Str, shift: Span) -> Bool {
+  parse_break(cell) is some((span, window))
+    and has_same_clock_times(pause.span, span)
+    and has_same_clock_times(pause.window, window)
+    and shift.start <= pause.window.start <= pause.span.start
+    and pause.span.end <= pause.window.end <= shift.end
+}
+
+spec fn has_same_clock_times(a: Span, b: Span) -> Bool {
+  (a.start - b.start) % (24 * 60) == 0 and a.end - a.start == b.end - b.start
+}
+
+spec fn is_apart(a: Span, b: Span) -> Bool { a.end <= b.start or b.end <= a.start }
