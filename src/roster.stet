@@ -18,6 +18,8 @@ pub fn read(text: Str, day: Span) -> List<Shift> {
     sheet.read(text) returns file and matches_rows(result, file, file.rows, day)
   }
 
+  claim if succeeds { has_no_double_shift(result) }
+
   file = sheet.read(text)
   name_column = file.column("name")
   shift_column = file.column("shift")
@@ -25,6 +27,10 @@ pub fn read(text: Str, day: Span) -> List<Shift> {
   var shifts = List<Shift>(), worked = Map<Text, List<Span>>()
   for at, row in file.rows {
     invariant matches_rows(shifts, file, file.rows[..at], day)
+    invariant has_no_double_shift(shifts)
+    invariant every earlier in shifts {
+      worked.get(person(earlier.name)) is some(known) and known.has(earlier.span)
+    }
 
     var shift = read_shift(row, name_column, shift_column, day)
     for column, cell in row.cells {

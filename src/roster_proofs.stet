@@ -1,6 +1,27 @@
 // What reading a roster promises, and why it holds.
 part of roster
 
+// The shifts that are counted in a quarter all belong to different people.
+pub proof fn nobody_is_counted_twice(text: Str, day: Span, quarter: Span) {
+  claim if read(text, day) returns shifts {
+    every at, shift in shifts {
+      every before in 0..at {
+        if coverage.is_present(shift, quarter) and coverage.is_present(shifts[before], quarter) {
+          person(shift.name) != person(shifts[before].name)
+        }
+      }
+    }
+  }
+}
+
+spec fn has_no_double_shift(shifts: [Shift]) -> Bool {
+  every at, shift in shifts {
+    every before in 0..at {
+      person(shifts[before].name) != person(shift.name) or is_apart(shifts[before].span, shift.span)
+    }
+  }
+}
+
 // If the clock shows a time within a break that's written in a row, then that row's agent isn't
 // counted, whichever day the shift and the break were placed on.
 pub proof fn nobody_is_counted_during_a_written_break(
