@@ -22,7 +22,7 @@
 - Each shift is taken to start in the 24 hours before the forecast ends. Days have no clock changes, so a forecast that skips or repeats an hour is refused.
 - A name may have several shifts if they don't overlap. Names are compared without case, invisible characters, or the kind and number of spaces between their words, and one with nothing to see is missing. Each shift is counted separately, so a handover in the middle of a quarter counts for neither side.
 - A break has to be inside its window, and the window inside its shift. Breaks may touch, before or after a move, but can't overlap.
-- Moves are chosen one at a time. The next is the one whose eased shortages add up to the most agents, then the shortest, and then the first in the roster.
+- Moves are chosen one at a time. The next is the one whose eased shortages add up to the most agents, counting only what the earlier moves leave of them. A tie goes to the move over the fewest minutes, then to the first in the roster by row and by column, and then to the earlier time. They stop only at the limit, or when no move is left that's legal, safe and helpful.
 - A move never relies on an agent that another move frees, so swaps and chains of moves aren't suggested.
 - A break is never moved outside the forecast's hours, where the need is unknown.
 - `--out` can't name one of the two input files.

@@ -3,7 +3,7 @@
 // A shift lead may take some suggestions and leave others. So a move may only use agents who are
 // spare before any move is made, and no two moves use the same spare agent or change the same
 // shift.
-part moves_proofs
+part moves_proofs, moves_ranking
 
 import ./clock { Span }
 import ./coverage { Coverage, Quarter, is_present }
@@ -24,9 +24,13 @@ pub fn suggest(coverage: Coverage, limit: Size) -> List<Move> {
 
   claim has_one_move_per_shift(result)
   claim uses_only_spare_agents(coverage, result)
+  claim every at, move in result { is_best(coverage, result[..at], move) }
+  claim result.size == limit or has_no_option(coverage, result)
 
   var moves = List<Move>()
   while moves.size < limit {
+    invariant every at, move in moves { is_best(coverage, moves[..at], move) }
+
     move = best_move(coverage, moves) else break
     moves.push(move)
   }
@@ -45,15 +49,23 @@ pub fn apply(shifts: [Shift], moves: [Move]) -> List<Shift> {
 }
 
 // The move that gives the most relief after the `earlier` ones. Of those that tie, it's the
-// shortest, and then the first in the roster.
+// shortest, then the first in the roster, and then the earlier in the day.
 fn best_move(coverage: Coverage, earlier: [Move]) -> Move? {
-  claim if result is some(move) { can_follow(coverage, earlier, move) }
+  claim if result is some(move) {
+    is_best(coverage, earlier, move)
+  } else {
+    has_no_option(coverage, earlier)
+  }
 
   var best: Candidate? = none
   for shift_at, shift in coverage.shifts {
+    invariant is_best_before_break(coverage, earlier, best, shift_at, 0)
+
     if earlier.any(move => move.shift == shift_at) { continue }
 
     for pause_at in 0..shift.breaks.size {
+      invariant is_best_before_break(coverage, earlier, best, shift_at, pause_at)
+
       if better_move(coverage, earlier, shift_at, pause_at, best) is some(better) { best = better }
     }
   }
@@ -70,7 +82,9 @@ fn better_move(
   rival: Candidate?,
 ) -> Candidate? {
   require every other in earlier { other.shift != shift_at }
-  claim if result is some(found) { can_follow(coverage, earlier, found.move) }
+  proved require is_best_before_break(coverage, earlier, rival, shift_at, pause_at)
+
+  claim is_best_before_break(coverage, earlier, result else rival, shift_at, pause_at + 1)
 
   pause = coverage.shifts[shift_at].breaks[pause_at]
 
@@ -79,10 +93,23 @@ fn better_move(
     if pause.span.overlaps(quarter.span) { shortage_left(coverage, earlier, quarter) } else { 0 }
   })
 
+  prove every other: Move {
+    if other.shift == shift_at and other.pause == pause_at {
+      relief_of(coverage, earlier, other) <= most
+    }
+  }
+
   if not beats(most, 0, rival) { return none }
 
   var best: Candidate? = none, next_start = pause.window.start
   while next_start + pause.span.length() <= pause.window.end {
+    invariant next_start >= pause.window.start
+    invariant is_best_before(coverage, earlier, best else rival, Place {
+      shift: shift_at,
+      pause: pause_at,
+      start: max(next_start, coverage.day.start),
+    })
+
     move = Move { shift: shift_at, pause: pause_at, to: pause.span.starting_at(next_start) }
     distance = (next_start - pause.span.start).abs()
     next_start += 1
@@ -135,6 +162,7 @@ fn overdrawn_quarter(coverage: Coverage, earlier: [Move], move: Move) -> Span? {
 
 // Each quarter that gains an agent counts for as many as it lacks, so deep shortages come first.
 fn relief_from(coverage: Coverage, earlier: [Move], move: Move) -> Int {
+  claim result == relief_of(coverage, earlier, move)
   claim if result > 0 { eases_a_shortage(coverage, move) }
 
   coverage.quarters.sum(quarter => {
@@ -147,16 +175,24 @@ fn relief_from(coverage: Coverage, earlier: [Move], move: Move) -> Int {
 }
 
 fn shortage_left(coverage: Coverage, earlier: [Move], quarter: Quarter) -> Int {
+  claim result == still_lacking(coverage, earlier, quarter)
+
   gained = earlier.count(move => gives_agent(coverage.shifts, move, quarter.span))
   max(quarter.shortage() - gained, 0)
 }
 
 fn takes_agent(shifts: [Shift], move: Move, quarter: Span) -> Bool {
+  claim if move.shift < shifts.size and move.pause < shifts[move.shift].breaks.size {
+    result
+      == (is_present(shifts[move.shift], quarter)
+        and not is_present(applied(shifts, [move])[move.shift], quarter))
+  }
+
   move.to.overlaps(quarter) and shifts.get(move.shift) is some(shift) and is_present(shift, quarter)
 }
 
 fn gives_agent(shifts: [Shift], move: Move, quarter: Span) -> Bool {
-  claim if result { brings_back(shifts, move, quarter) }
+  claim result == brings_back(shifts, move, quarter)
 
   shift = shifts.get(move.shift) else return false
   pause = shift.breaks.get(move.pause) else return false
