@@ -1,4 +1,5 @@
 import random
+import ./model
 
 // Each row is a shift and its breaks, and the agents are called A, B, C and so on.
 fn suggested(needs: [Size], rows: [Str], limit: Size = 5) -> List<Text> {
@@ -45,9 +46,24 @@ test "the deepest shortage comes first, and the limit is kept" {
   expect suggested([2, 0, 0, 4], rows, limit: 0).is_empty()
 }
 
+test "a tie goes to the shorter move, then to the first row and column, then to the earlier time" {
+  near = "9:00-10:00,9:15-9:30 (9:00-10:00)"
+  expect suggested([2, 2, 1, 2], [free, near]) == ["B 09:30–09:45"]
+  expect suggested([2, 1, 2, 2], [free, free]) == ["A 09:15–09:30"]
+  expect suggested([1, 0, 0, 1], ["9:00-10:00,9:45-10:00 (9:00-10:00),9:00-9:15 (9:00-10:00)"])
+    == ["A 09:30–09:45"]
+  expect suggested([0, 1, 0, 0], [near]) == ["A 09:00–09:15"]
+}
+
+// Once A's break has moved, 09:15 could spare B.
+test "a move doesn't use an agent that another move frees" {
+  rows = ["9:00-10:15,9:15-9:45 (9:15-10:15)", "9:00-10:15,9:00-9:15 (9:00-9:30)"]
+  expect suggested([2, 1, 2, 0, 0], rows) == ["A 09:45–10:15"]
+}
+
 // A random two-hour day. Its times are multiples of five minutes, its shifts may stick out at
 // either end, and its needs are near the numbers present, so that moves often compete.
-fn random_day(seed: u64) -> Coverage {
+fn random_day(seed: u64) -> model.Day {
   var rng = random.new(seed), shifts = List<Shift>()
   for _ in 0..2 + rng.below(5) {
     span = Span { start: 510 + 5 * rng.below(9), end: 650 + 5 * rng.below(9) }
@@ -69,54 +85,15 @@ fn random_day(seed: u64) -> Coverage {
     shifts.push(Shift { name: "someone", span, breaks })
   }
 
-  needs: List<Size> = List.filled_by(8, at => {
-    Size(max(model_present(shifts, 540 + at * 15) + rng.below(5) - 2, 0))
+  needs = List.filled_by(8, at => {
+    max(model.present(shifts, 540 + at * 15) + rng.below(5) - 2, 0)
   })
 
-  Coverage(shifts, forecast.with_needs(needs))
+  model.Day { start: 540, needs, shifts }
 }
 
-// The model goes minute by minute, and calls nothing that it checks.
-fn model_present(shifts: [Shift], start: Int) -> Int {
-  var present = 0
-  for shift in shifts {
-    var minutes_worked = 0
-    for minute in start..start + 15 {
-      is_resting = shift.breaks.any(pause => pause.span.start <= minute < pause.span.end)
-      if shift.span.start <= minute < shift.span.end and not is_resting { minutes_worked += 1 }
-    }
-
-    if minutes_worked == 15 { present += 1 }
-  }
-
-  present
-}
-
-fn model_shortages(day: Coverage, moves: [Move]) -> List<Int> {
-  var shifts = copy day.shifts
-  for move in moves { shifts[move.shift].breaks[move.pause].span = move.to }
-  day.quarters.map(quarter => max(quarter.need - model_present(shifts, quarter.span.start), 0))
-}
-
-// Every legal place for every break.
-fn model_options(day: Coverage) -> List<Move> {
-  var options = List<Move>()
-  for shift_at, shift in day.shifts {
-    for pause_at, pause in shift.breaks {
-      for start in max(pause.window.start, 540)..660 {
-        end = start + pause.span.end - pause.span.start
-        is_clear = shift.breaks.all(other => {
-          other == pause or other.span.end <= start or other.span.start >= end
-        })
-
-        if end <= min(pause.window.end, 660) and is_clear {
-          options.push(Move { shift: shift_at, pause: pause_at, to: Span { start, end } })
-        }
-      }
-    }
-  }
-
-  options
+fn suggest_for(day: model.Day, limit: Size) -> List<Move> {
+  suggest(Coverage(day.shifts, forecast.with_needs(day.needs.map(need => Size(need)))), limit)
 }
 
 // The depths of the shortages that are eased, added up. It's none if any quarter gets worse.
@@ -132,11 +109,11 @@ fn model_relief(before: [Int], after: [Int]) -> Int? {
 
 test "the moves are legal, each helps, and any choice of them is safe" (seed: u64) {
   day = random_day(seed)
-  moves = suggest(day, 6)
-  options = model_options(day)
+  moves = suggest_for(day, 6)
+  options = day.legal_moves()
   for at, move in moves {
     expect options.has(move)
-    expect model_shortages(day, moves[..at + 1]).sum() < model_shortages(day, moves[..at]).sum()
+    expect day.shortages(moves[..at + 1]).sum() < day.shortages(moves[..at]).sum()
   }
 
   for choice in 0..1 << moves.size {
@@ -145,19 +122,23 @@ test "the moves are legal, each helps, and any choice of them is safe" (seed: u6
       if (choice >> at) % 2 == 1 { taken.push(move) }
     }
 
-    expect model_relief(model_shortages(day, []), model_shortages(day, taken)) is not none
+    expect model_relief(day.shortages([]), day.shortages(taken)) is not none
   }
 }
 
 test "the first move is the best that there is" (seed: u64) {
   day = random_day(seed)
-  before = model_shortages(day, [])
-  reliefs =
-    model_options(day).filter_map(move => model_relief(before, model_shortages(day, [move])))
-  expect model_relief(before, model_shortages(day, suggest(day, 1))) == (reliefs.max() else 0)
+  before = day.shortages([])
+  reliefs = day.legal_moves().filter_map(move => model_relief(before, day.shortages([move])))
+  expect model_relief(before, day.shortages(suggest_for(day, 1))) == (reliefs.max() else 0)
+}
+
+test "every move is the model's, and they stop where the model's do" (seed: u64) {
+  day = random_day(seed)
+  expect suggest_for(day, 6) == day.best_moves(6)
 }
 
 test "the random days often have several moves" {
-  expect List.filled_by(200, seed => suggest(random_day(u64(seed)), 6).size).count(n => n >= 2)
+  expect List.filled_by(200, seed => suggest_for(random_day(u64(seed)), 6).size).count(n => n >= 2)
     >= 20
 }

@@ -1,0 +1,105 @@
+// A slow, plain model of the rules in SPEC.md and NOTES.md. It goes minute by minute, and takes
+// only record types from the code that it checks.
+import ./clock { Span }
+import ./moves { Move }
+import ./roster { Shift }
+
+// The first quarter begins at `start`, and there's a need for each.
+pub data Day { start: Int, needs: List<Int>, shifts: List<Shift> }
+
+pub fn Day.end(self) -> Int { @start + 15 * @needs.size }
+
+// The agents who are present in the quarter that begins at `start`.
+pub fn present(shifts: [Shift], start: Int) -> Int {
+  var count = 0
+  for shift in shifts {
+    var minutes_worked = 0
+    for minute in start..start + 15 {
+      is_resting = shift.breaks.any(pause => pause.span.start <= minute < pause.span.end)
+      if shift.span.start <= minute < shift.span.end and not is_resting { minutes_worked += 1 }
+    }
+
+    if minutes_worked == 15 { count += 1 }
+  }
+
+  count
+}
+
+// The agents who are present in each quarter after these moves.
+pub fn Day.headcounts(self, taken: [Move]) -> List<Int> {
+  var shifts = copy @shifts
+  for move in taken { shifts[move.shift].breaks[move.pause].span = move.to }
+  List.filled_by(@needs.size, at => present(shifts, @start + 15 * at))
+}
+
+pub fn Day.shortages(self, taken: [Move]) -> List<Int> {
+  counts = @headcounts(taken)
+  List.filled_by(@needs.size, at => max(@needs[at] - counts[at], 0))
+}
+
+// Every legal place for every break, in the roster's order and then from early to late.
+pub fn Day.legal_moves(self) -> List<Move> {
+  var legal = List<Move>()
+  for shift_at, shift in @shifts {
+    for pause_at, pause in shift.breaks {
+      for start in max(pause.window.start, @start)..@end() {
+        end = start + pause.span.end - pause.span.start
+        is_clear = shift.breaks.all(other => {
+          other == pause or other.span.end <= start or other.span.start >= end
+        })
+
+        if end <= min(pause.window.end, @end()) and is_clear {
+          legal.push(Move { shift: shift_at, pause: pause_at, to: Span { start, end } })
+        }
+      }
+    }
+  }
+
+  legal
+}
+
+// A move, with the positions of the quarters that gain and lose its agent.
+data Effect { move: Move, distance: Int, gains: List<Int>, losses: List<Int> }
+
+fn Day.effect(self, move: Move) -> Effect {
+  shift = @shifts[move.shift]
+  from = shift.breaks[move.pause].span
+  var moved = copy shift
+  moved.breaks[move.pause].span = move.to
+
+  var effect = Effect { move, distance: (move.to.start - from.start).abs(), gains: [], losses: [] }
+  for at in 0..@needs.size {
+    start = @start + 15 * at
+    if [from, move.to].all(span => span.end <= start or span.start >= start + 15) { continue }
+
+    change = present([moved], start) - present([shift], start)
+    if change > 0 { effect.gains.push(at) }
+    if change < 0 { effect.losses.push(at) }
+  }
+
+  effect
+}
+
+// The moves to suggest, found by trying every one at each turn.
+pub fn Day.best_moves(self, limit: Int) -> List<Move> {
+  effects = @legal_moves().map(move => @effect(move))
+  var chosen = List<Move>(), spare = @headcounts([])
+  for at, need in @needs { spare[at] -= need }
+
+  while chosen.size < limit {
+    shortages = @shortages(chosen)
+    options = effects.filter(effect => {
+      effect.gains.any(at => shortages[at] > 0)
+        and effect.losses.all(at => spare[at] > 0)
+        and chosen.all(move => move.shift != effect.move.shift)
+    })
+
+    // The sort is stable, so a tie keeps the order of `legal_moves`.
+    ranked = options.sorted_by(effect => (-effect.gains.sum(at => shortages[at]), effect.distance))
+    winner = ranked.first() else break
+    chosen.push(winner.move)
+    for quarter in winner.losses { spare[quarter] -= 1 }
+  }
+
+  chosen
+}
