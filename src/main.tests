@@ -1,5 +1,10 @@
 // These tests run the real main on a simulated machine.
+import random
 import server/scenarios { CommandResult, check_all_or_nothing, read_file, run_command, write_file }
+import ./clock { Span }
+import ./model
+import ./picture { between, elements }
+import ./sample
 
 const target = "--handling 3m --target 80 --within 20s"
 
@@ -124,5 +129,42 @@ test "damaged input is charted or refused, and never crashes" (
       expect result.exit_code == 1 and result.stdout.is_empty()
       expect result.stderr.starts_with("coverage: {name}:")
     }
+  })
+}
+
+// Makes up a day, writes its two files and runs the command on them.
+fn with_drawn_day(seed: u64, check: fn(model.Day, List<moves.Move>, Str)) {
+  var rng = random.new(seed)
+  day = sample.day(edit rng)
+  limit = [1, 2, 5, 20][rng.below(4)]
+  with_tool(() => {
+    write_file("calls.csv", sample.file(edit rng, sample.calls_table(edit rng, day)).text)
+    write_file("roster.csv", sample.file(edit rng, sample.roster_table(edit rng, day)).text)
+    result = run_command("calls.csv roster.csv {sample.target} --moves {limit}")
+    expect result.stderr == "" and result.exit_code == 0
+    check(day, day.best_moves(limit), result.stdout)
+  })
+}
+
+test "from the two files, the chart gives the model's numbers and moves" (seed: u64)
+    with scenarios {
+  with_drawn_day(seed, (day, best, svg) => {
+    present = day.headcounts([])
+    tooltips = List.filled_by(day.needs.size, at => {
+      span = sample.shown_span(Span { start: day.start + 15 * at, end: day.start + 15 * at + 15 })
+      need = day.needs[at]
+      "{span}: calls {sample.calls_for_need[need]}, needed {need}, present {present[at]}"
+    })
+
+    expect svg.split_text("<g><title>").list()[1..].map(rest => copy rest.cut('<').0) == tooltips
+
+    captions = best.map(move => {
+      shift = day.shifts[move.shift]
+      pause = shift.breaks[move.pause]
+      "{shift.name}</tspan>, {pause.label}: {sample.shown_span(pause.span)} → {sample.shown_span(move.to)}"
+    })
+
+    expect elements(svg, "tspan", "name").map(name => copy between(name, ">", "</text>"))
+      == captions
   })
 }

@@ -1,0 +1,201 @@
+// Makes up a day, and writes its two files in the ways that a person or a spreadsheet might.
+import random { Rng }
+import ./clock { Span }
+import ./model { Day }
+import ./roster { Break, Shift }
+
+// The calls that need 0, 1, 2 … agents for this target. They were worked out apart from this
+// program, from the textbook's formula.
+pub const target = "--handling 3m --target 80 --within 20s"
+
+pub const calls_for_need: List<Text> = [
+  "0", "0.5", "2.5", "5.5", "9.5", "13.5", "17.5", "21.5", "26", "30", "34.5",
+]
+
+const people: List<Text> = ["Ana B", "Bo", "Chloé", "Dev, Jr", "Elif", "Femi", "Grace", "Hugo"]
+const break_headings: List<Text> = ["tea", "lunch", "rest"]
+
+// The day often runs past midnight, and may be 24 hours long. Its needs are near the numbers
+// present, so that moves often compete.
+pub fn day(edit rng: Rng) -> Day {
+  quarters = if rng.below(8) == 0 {
+    96
+  } else {
+    1 + rng.below(if rng.chance(0.8) { 16 } else { 96 })
+  }
+
+  start = match rng.below(6) {
+    0 => 0
+    1 => rng.below(1440)
+    2 => 15 * rng.below(96)
+    else => 1440 - 15 * (1 + rng.below(quarters))
+  }
+
+  hours = Span { start, end: start + 15 * quarters }
+  grain = [1, 5, 15][rng.below(3)]
+  var shifts = List<Shift>()
+  for _ in 0..rng.below(16) {
+    // One person may have several shifts.
+    span = shift_span(edit rng, hours, grain)
+    name = people[rng.below(people.size)]
+    if shifts.all(other => other.name != name or is_apart(other.span, span)) {
+      shifts.push(Shift { name, span, breaks: breaks(edit rng, span, hours, grain) })
+    }
+  }
+
+  needs = List.filled_by(quarters, at => {
+    max(model.present(shifts, start + 15 * at) + rng.below(5) - 2, 0)
+  })
+
+  Day { start, needs, shifts }
+}
+
+fn is_apart(a: Span, b: Span) -> Bool { a.end <= b.start or b.end <= a.start }
+
+// A time from `low` to `high`, which is a whole number of `grain` minutes from `low`.
+fn time_between(edit rng: Rng, low: Int, high: Int, grain: Int) -> Int {
+  low + grain * rng.below((high - low) / grain + 1)
+}
+
+// Every shift starts in the 24 hours before the forecast ends, and some at the very edge of them.
+fn shift_span(edit rng: Rng, hours: Span, grain: Int) -> Span {
+  (earliest, latest) = (hours.end - 1440, hours.end - 1)
+  start = match rng.below(10) {
+    0 => [earliest, latest][rng.below(2)]
+    1 | 2 => time_between(edit rng, earliest, latest, grain)
+    else =>
+      time_between(edit rng, max(hours.start - 120, earliest), min(hours.start + 30, latest), grain)
+  }
+
+  // Only 00:00-24:00 can be written as a whole day.
+  longest = if start % 1440 == 0 { 1440 } else { 1439 }
+  length = match rng.below(10) {
+    0 => longest
+    1 | 2 | 3 => time_between(edit rng, 15, longest, grain)
+    else =>
+      (time_between(edit rng, hours.end - 30, hours.end + 60, grain) - start).clamp(15, longest)
+  }
+
+  Span { start, end: start + length }
+}
+
+// Most breaks are near the forecast's hours. They're in the columns' order, and not the clock's.
+fn breaks(edit rng: Rng, shift: Span, hours: Span, grain: Int) -> List<Break> {
+  var pauses = List<Break>()
+  for label in break_headings {
+    around = if rng.chance(0.8) { hours } else { shift }
+    start = time_between(edit rng, around.start - 30, around.end, grain)
+    span = Span { start, end: time_between(edit rng, start + grain, start + 30, grain) }
+    is_inside = shift.start <= span.start and span.end <= shift.end
+    if not is_inside or not pauses.all(other => is_apart(other.span, span)) { continue }
+
+    reach = [0, 45, 120, 120][rng.below(4)]
+    window = Span {
+      start: max(time_between(edit rng, start - reach, start, grain), shift.start),
+      end: min(time_between(edit rng, span.end, span.end + reach, grain), shift.end),
+    }
+
+    pauses.push(Break { label, span, window })
+  }
+
+  pauses
+}
+
+// A time as the chart shows it.
+pub fn shown_time(minute: Int) -> Text {
+  "{(minute.floor_div(60).floor_mod(24)).zero_pad(2)}:{minute.floor_mod(60).zero_pad(2)}"
+}
+
+pub fn shown_span(span: Span) -> Text { "{shown_time(span.start)}–{shown_time(span.end)}" }
+
+fn typed_time(edit rng: Rng, minute: Int) -> Text {
+  time = shown_time(minute)
+  if time.starts_with("0") and rng.chance(0.5) { time[1..] } else { time }
+}
+
+pub fn typed_span(edit rng: Rng, span: Span) -> Text {
+  says_24 = span.end % 1440 == 0 and (span.end - span.start == 1440 or rng.chance(0.5))
+  end = if says_24 { "24:00" } else { typed_time(edit rng, span.end) }
+  "{typed_time(edit rng, span.start)}{["-", "–", " - "][rng.below(3)]}{end}"
+}
+
+// The rows of a file, of which the first has the headings.
+pub type Table = List<List<Text>>
+
+pub fn calls_table(edit rng: Rng, given: Day) -> Table {
+  var rows: Table = [["Time", "calls", "last year"]]
+  for at, need in given.needs {
+    rows.push([
+      typed_time(edit rng, given.start + 15 * at),
+      calls_for_need[need],
+      "{rng.below(40)}",
+    ])
+  }
+
+  rows
+}
+
+pub fn roster_table(edit rng: Rng, given: Day) -> Table {
+  var rows: Table = [["name", "Shift"]]
+  rows[0].extend(break_headings)
+  for shift in given.shifts {
+    var cells: List<Text> = [shift.name, typed_span(edit rng, shift.span)]
+    for heading in break_headings {
+      pause = shift.breaks.first_where(each => each.label == heading)
+      cells.push(if pause is some(found) { typed_break(edit rng, found) } else { "" })
+    }
+
+    rows.push(cells)
+  }
+
+  rows
+}
+
+fn typed_break(edit rng: Rng, pause: Break) -> Text {
+  span = typed_span(edit rng, pause.span)
+  if pause.window == pause.span { span } else { "{span} ({typed_span(edit rng, pause.window)})" }
+}
+
+// A file's text, and the line that each row is on.
+pub data File { text: Text, lines: List<Int> }
+
+// The first two columns may go anywhere. The others keep their order, which settles a tie.
+pub fn file(edit rng: Rng, rows: Table) -> File {
+  var columns = List.filled_by(rows[0].size - 2, at => at + 2)
+  for column in 0..2 { columns.insert(rng.below(columns.size + 1), column) }
+  separator = [",", ";", "\t"][rng.below(3)]
+  line_end = ["\n", "\r\n"][rng.below(2)]
+
+  var text: Text = if rng.chance(0.2) { "\u{feff}" } else { "" }, lines = List<Int>()
+  for row in rows {
+    if rng.chance(0.1) { text.add(["", separator][rng.below(2)] + line_end) }
+    lines.push(text.count("\n") + 1)
+    var cells = columns.map(column => typed_cell(edit rng, row[column], separator))
+    if cells.last() == "" and rng.chance(0.5) { cells.pop() }
+    text.add(cells.join(separator) + line_end)
+  }
+
+  File { text, lines }
+}
+
+fn typed_cell(edit rng: Rng, cell: Str, separator: Str) -> Text {
+  if cell.contains(separator) or rng.chance(0.1) { return "\"{cell}\"" }
+  if rng.chance(0.1) { " {cell} " } else { cell }
+}
+
+test "the days often have what's hard to get right" {
+  days = List.filled_by(100, seed => {
+    var rng = random.new(seed)
+    day(edit rng)
+  })
+
+  has_break_after_midnight = days.count(each => each.shifts.any(shift => shift.breaks.any(pause => {
+    pause.span.start.floor_div(1440) > shift.span.start.floor_div(1440)
+      and each.start <= pause.span.start < each.end()
+  })))
+
+  expect has_break_after_midnight >= 25
+  expect days.count(each => each.shifts.any(shift => shift.span.start < 0)) >= 10
+  expect days.count(each => each.needs.size == 96) >= 5
+  expect days.count(each => each.end() > 1440 and each.best_moves(2).size == 2) >= 15
+}
