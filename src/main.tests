@@ -1,9 +1,8 @@
 // These tests run the real main on a simulated machine.
 import random
 import server/scenarios { CommandResult, check_all_or_nothing, read_file, run_command, write_file }
-import ./clock { Span }
 import ./model
-import ./picture { between, elements }
+import ./picture { between, elements, shaded }
 import ./sample
 
 const target = "--handling 3m --target 80 --within 20s"
@@ -151,7 +150,7 @@ test "from the two files, the chart gives the model's numbers and moves" (seed: 
   with_drawn_day(seed, (day, best, svg) => {
     present = day.headcounts([])
     tooltips = List.filled_by(day.needs.size, at => {
-      span = sample.shown_span(Span { start: day.start + 15 * at, end: day.start + 15 * at + 15 })
+      span = sample.shown_span(day.quarter(at))
       need = day.needs[at]
       "{span}: calls {sample.calls_for_need[need]}, needed {need}, present {present[at]}"
     })
@@ -166,5 +165,43 @@ test "from the two files, the chart gives the model's numbers and moves" (seed: 
 
     expect elements(svg, "tspan", "name").map(name => copy between(name, ">", "</text>"))
       == captions
+  })
+}
+
+test "every panel reads back against the time labels, also past midnight" (seed: u64)
+    with scenarios {
+  with_drawn_day(seed, (day, best, svg) => {
+    (hours, count) = (day.hours(), day.needs.size)
+    agents = picture.panel_of(svg, "Agents")
+    gaps = picture.panel_of(svg, "Present minus needed")
+
+    labels = picture.time_labels(agents, hours)
+    expect not labels.is_empty() and picture.time_labels(gaps, hours) == labels
+    for (minute, label) in labels { expect label == sample.shown_time(minute) }
+    for minute in hours.start..=hours.end {
+      if minute % 60 == 0 { expect labels.any(label => label.0 == minute) }
+    }
+
+    expect picture.call_bars(picture.panel_of(svg, "Calls expected"), hours)
+      == List.filled_by(count, at => (day.quarter(at), sample.calls_for_need[day.needs[at]]))
+    expect elements(svg, "rect", "column").map(column => picture.span_of(column, hours))
+      == List.filled_by(count, at => day.quarter(at))
+
+    (present, after) = (day.headcounts([]), day.headcounts(best))
+    all = List.filled_by(count, at => at)
+    expect picture.steps(agents, "need", hours) == all.map(at => (day.quarter(at), day.needs[at]))
+    expect picture.steps(agents, "present", hours) == all.map(at => (day.quarter(at), present[at]))
+    expect picture.steps(agents, "after", hours)
+      == all.filter(at => after[at] != present[at]).map(at => (day.quarter(at), after[at]))
+    expect agents.contains(">Present after moves<") == not best.is_empty()
+
+    short = all.filter(at => present[at] < day.needs[at])
+    spare = all.filter(at => present[at] > day.needs[at])
+    expect shaded(agents, "shortage", count) == short.map(at => (at, present[at], day.needs[at]))
+    expect shaded(agents, "surplus", count) == spare.map(at => (at, day.needs[at], present[at]))
+    expect shaded(gaps, "shortage bar", count)
+      == short.map(at => (at, present[at] - day.needs[at], 0))
+    expect shaded(gaps, "surplus bar", count)
+      == spare.map(at => (at, 0, present[at] - day.needs[at]))
   })
 }

@@ -9,6 +9,12 @@ pub data Day { start: Int, needs: List<Int>, shifts: List<Shift> }
 
 pub fn Day.end(self) -> Int { @start + 15 * @needs.size }
 
+pub fn Day.hours(self) -> Span { Span { start: @start, end: @end() } }
+
+pub fn Day.quarter(self, at: Int) -> Span {
+  Span { start: @start + 15 * at, end: @start + 15 * at + 15 }
+}
+
 // The agents who are present in the quarter that begins at `start`.
 pub fn present(shifts: [Shift], start: Int) -> Int {
   var count = 0

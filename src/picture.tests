@@ -1,4 +1,5 @@
 // Reads a chart back from its SVG.
+import ./clock { Span }
 import ./plot { left, right }
 
 pub fn between(text: Str, opening: Str, closing: Str) -> Str {
@@ -19,7 +20,7 @@ pub fn nearest(value: F64) -> Int { value.round().to_int() else panic("that's no
 
 // Reads a panel's value at a height as a person would, by the lowest and highest labels on its
 // axis.
-pub fn value_at(panel: Str, y: F64) -> Int {
+fn height_at(panel: Str, y: F64) -> F64 {
   ticks = elements(panel, "text", "tick end").map(tick => {
     value = between(tick, ">", "<").replace("−", "-").to_float() else panic("that's not a number")
     (number(tick, "y") - 4.0, value)
@@ -27,7 +28,65 @@ pub fn value_at(panel: Str, y: F64) -> Int {
 
   ((low_y, low), (high_y, high)) = (ticks[0], ticks[ticks.size - 1])
   expect high_y - 0.02 <= y <= low_y + 0.02
-  nearest(low + (high - low) * (y - low_y) / (high_y - low_y))
+  low + (high - low) * (y - low_y) / (high_y - low_y)
+}
+
+// Coordinates are rounded, so a reading may be a little off a whole number, but no more than that.
+fn whole(value: F64) -> Int {
+  expect (value - value.round()).abs() < 0.05
+  nearest(value)
+}
+
+fn value_at(panel: Str, y: F64) -> Int { whole(height_at(panel, y)) }
+
+// The part of the chart from this heading to the next, or to the end.
+pub fn panel_of(svg: Str, heading: Str) -> Str {
+  (_, some(rest)) = svg.cut_text(">{heading}</text>") else panic("the heading is missing")
+  rest.cut_text("class='heading'").0
+}
+
+// The time at a place across the chart, if it runs evenly over `hours`. `time_labels` shows whether
+// a reader would see the same.
+pub fn time_at(hours: Span, x: F64) -> F64 {
+  F64(hours.start) + F64(hours.end - hours.start) * (x - left) / (right - left)
+}
+
+// The minute that each label stands under, and what it says.
+pub fn time_labels(panel: Str, hours: Span) -> List<(Int, Text)> {
+  elements(panel, "text", "tick middle").map(label => {
+    (whole(time_at(hours, number(label, "x"))), copy between(label, ">", "<"))
+  })
+}
+
+fn span_between(hours: Span, from: F64, to: F64) -> Span {
+  Span { start: whole(time_at(hours, from)), end: whole(time_at(hours, to)) }
+}
+
+pub fn span_of(rect: Str, hours: Span) -> Span {
+  span_between(hours, number(rect, "x"), number(rect, "x") + number(rect, "width"))
+}
+
+pub fn point(text: Str) -> (F64, F64) {
+  [some(x), some(y)] = text.split(',').map(part => part.to_float()) else panic("that's not a point")
+  (x, y)
+}
+
+// The times and the value of each level stretch of the lines of this class.
+pub fn steps(panel: Str, class: Str, hours: Span) -> List<(Span, Int)> {
+  points = elements(panel, "polyline", class)
+    .flat_map(line => between(line, " points='", "'").split(' ').map(each => point(each)))
+  points.chunks(2).map(ends => {
+    expect ends[0].1 == ends[1].1
+    (span_between(hours, ends[0].0, ends[1].0), value_at(panel, ends[0].1))
+  })
+}
+
+// The times and the height of each bar of the calls, which are whole or half numbers.
+pub fn call_bars(panel: Str, hours: Span) -> List<(Span, Text)> {
+  elements(panel, "rect", "calls").map(bar => {
+    expect value_at(panel, number(bar, "y") + number(bar, "height")) == 0
+    (span_of(bar, hours), "{F64(whole(2.0 * height_at(panel, number(bar, "y")))) / 2.0}")
+  })
 }
 
 // The quarter, the bottom and the top of each shaded area.
