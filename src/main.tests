@@ -1,8 +1,10 @@
 // These tests run the real main on a simulated machine.
 import random
 import server/scenarios { CommandResult, check_all_or_nothing, read_file, run_command, write_file }
+import ./clock { Span }
 import ./model
-import ./picture { between, elements, shaded }
+import ./picture { between, elements, number, shaded }
+import ./plot
 import ./sample
 
 const target = "--handling 3m --target 80 --within 20s"
@@ -203,5 +205,89 @@ test "every panel reads back against the time labels, also past midnight" (seed:
       == short.map(at => (at, present[at] - day.needs[at], 0))
     expect shaded(gaps, "surplus bar", count)
       == spare.map(at => (at, 0, present[at] - day.needs[at]))
+  })
+}
+
+fn within(span: Span, hours: Span) -> Span {
+  Span { start: max(span.start, hours.start), end: min(span.end, hours.end) }
+}
+
+test "each move's arrow runs from its old place to its new, in its window" (seed: u64)
+    with scenarios {
+  with_drawn_day(seed, (day, best, svg) => {
+    (hours, lanes) = (day.hours(), picture.lanes(svg))
+    expect lanes.size == best.size
+    for at, lane in lanes {
+      move = best[at]
+      pause = day.shifts[move.shift].breaks[move.pause]
+      expect picture.span_of(lane.window, hours) == within(pause.window, hours)
+      expect picture.span_of(lane.from, hours) == within(pause.span, hours)
+      expect picture.span_of(lane.to, hours) == move.to
+
+      // A short arrow is stretched to 14 pixels, around the same middle.
+      (from, to) =
+        (picture.middle_of(within(pause.span, hours), hours), picture.middle_of(move.to, hours))
+      (tail, tip) = (lane.tail.0, lane.tip.0)
+      expect (tip > tail) == (move.to.start > pause.span.start)
+      expect ((tip - tail).abs() - max((to - from).abs(), 14.0)).abs() < 0.02
+      expect ((tail + tip) - (from + to)).abs() < 0.02
+    }
+  })
+}
+
+test "each move has a lane of its own, and a caption clear of its bars" (seed: u64) with scenarios {
+  with_drawn_day(seed, (_, _, svg) => {
+    var above = 794.0  // The lanes start here, under their heading.
+    for lane in picture.lanes(svg) {
+      top = number(lane.window, "y")
+      bottom = top + number(lane.window, "height")
+      expect number(lane.from, "y") == top and number(lane.to, "y") == top
+      expect lane.tail.1 == top - 1.0 and lane.tip.1 == top - 1.0
+
+      // A letter is about 6 pixels wide and 10 high.
+      words = lane.caption.cut_text("'name'>").1?.replace("</tspan>", "") else panic("no name")
+      width = 6.0 * F64(words.char_count())
+      (x, y) = (number(lane.caption, "x"), number(lane.caption, "y"))
+      start = if lane.caption.starts_with(" end'") { x - width } else { x }
+      window_start = number(lane.window, "x")
+      is_beside =
+        start + width < window_start or start > window_start + number(lane.window, "width")
+      expect plot.left <= start and start + width <= plot.right
+      expect above < min(y, top) and y <= bottom
+      expect y < top or is_beside
+      above = bottom + 10.0
+    }
+
+    height = between(svg, "height=\"", "\"").to_float() else panic("that's not a number")
+    expect above < height
+    expect elements(svg, "text", "note").all(note => number(note, "y") < height)
+  })
+}
+
+fn agent_hours(shortages: [Int]) -> Text {
+  if shortages.sum() == 4 { "1 agent-hour" } else { "{F64(shortages.sum()) / 4.0} agent-hours" }
+}
+
+test "the words give the shortage before and after the moves" (seed: u64) with scenarios {
+  with_drawn_day(seed, (day, best, svg) => {
+    (before, after) = (day.shortages([]), day.shortages(best))
+    summary = between(elements(svg, "text", "summary")[0], ">", "<")
+    if before.sum() == 0 {
+      expect summary == "Every quarter hour has the agents that it needs."
+    } else {
+      worst = before.find(before.max() else 0) else panic("the deepest is there")
+      quarters = if before.size == 1 { "1 quarter hour" } else { "{before.size} quarter hours" }
+      expect summary
+        == "Short in {before.count(shortage => shortage > 0)} of {quarters},"
+          + " by {agent_hours(before)} in all. The worst is {sample.shown_span(day.quarter(worst))},"
+          + " with {day.headcounts([])[worst]} present and {day.needs[worst]} needed."
+    }
+
+    expect svg.contains(">No break moves are suggested<") == best.is_empty()
+    if not best.is_empty() {
+      expect after.sum() <= before.sum() - best.size
+      expect between(svg, "the shortage falls from ", ".<")
+        == "{agent_hours(before)} to {agent_hours(after)}"
+    }
   })
 }

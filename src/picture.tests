@@ -16,7 +16,7 @@ pub fn number(element: Str, attribute: Str) -> F64 {
   between(element, " {attribute}='", "'").to_float() else panic("that's not a number")
 }
 
-pub fn nearest(value: F64) -> Int { value.round().to_int() else panic("that's not a number") }
+fn nearest(value: F64) -> Int { value.round().to_int() else panic("that's not a number") }
 
 // Reads a panel's value at a height as a person would, by the lowest and highest labels on its
 // axis.
@@ -47,7 +47,7 @@ pub fn panel_of(svg: Str, heading: Str) -> Str {
 
 // The time at a place across the chart, if it runs evenly over `hours`. `time_labels` shows whether
 // a reader would see the same.
-pub fn time_at(hours: Span, x: F64) -> F64 {
+fn time_at(hours: Span, x: F64) -> F64 {
   F64(hours.start) + F64(hours.end - hours.start) * (x - left) / (right - left)
 }
 
@@ -66,7 +66,7 @@ pub fn span_of(rect: Str, hours: Span) -> Span {
   span_between(hours, number(rect, "x"), number(rect, "x") + number(rect, "width"))
 }
 
-pub fn point(text: Str) -> (F64, F64) {
+fn point(text: Str) -> (F64, F64) {
   [some(x), some(y)] = text.split(',').map(part => part.to_float()) else panic("that's not a point")
   (x, y)
 }
@@ -105,4 +105,44 @@ pub fn line_values(panel: Str, class: Str) -> List<Int> {
   between(panel, "<polyline class='{class}' points='", "'").split(' ').map(point => {
     value_at(panel, point.cut(',').1?.to_float() else panic("that's not a point"))
   })
+}
+
+// The place across the chart of a span's middle.
+pub fn middle_of(span: Span, hours: Span) -> F64 {
+  share = (F64(span.start + span.end) / 2.0 - F64(hours.start)) / F64(hours.end - hours.start)
+  left + (right - left) * share
+}
+
+// The elements that show one move. `tail` and `tip` are the points at the ends of its arrow.
+pub data Lane {
+  window: Text,
+  from: Text,
+  to: Text,
+  tail: (F64, F64),
+  tip: (F64, F64),
+  caption: Text,
+}
+
+// The lanes, in the order that they're drawn.
+pub fn lanes(svg: Str) -> List<Lane> {
+  opening = "<rect class='window'"
+  svg.split_text(opening).list()[1..].map(rest => {
+    lane = opening + rest
+    [tail, _, tip] = between(only(lane, "path", "arrow"), " d='M", "'").split(' ').list()
+      else panic("that's not an arrow")
+    Lane {
+      window: only(lane, "rect", "window"),
+      from: only(lane, "rect", "old"),
+      to: only(lane, "rect", "new"),
+      tail: point(tail),
+      tip: point(tip),
+      caption: between(lane, "<text class='caption", "</text>"),
+    }
+  })
+}
+
+fn only(svg: Str, tag: Str, class: Str) -> Text {
+  found = elements(svg, tag, class)
+  expect found.size == 1
+  found[0]
 }
