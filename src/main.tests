@@ -291,3 +291,24 @@ test "the words give the shortage before and after the moves" (seed: u64) with s
     }
   })
 }
+
+test "a slip on any line is reported with that line, and nothing is drawn" (seed: u64)
+    with scenarios {
+  var rng = random.new(seed)
+  var day = sample.day(edit rng)
+  while day.shifts.is_empty() or day.needs.size < 2 { day = sample.day(edit rng) }
+
+  with_tool(() => {
+    write_file("calls.csv", sample.file(edit rng, sample.calls_table(edit rng, day)).text)
+    write_file("roster.csv", sample.file(edit rng, sample.roster_table(edit rng, day)).text)
+    for slip in sample.Slip.all {
+      (text, line) = sample.with_slip(edit rng, day, slip)
+      write_file("bad.csv", text)
+      files = if slip.is_in_roster { "calls.csv bad.csv" } else { "bad.csv roster.csv" }
+      result = run_command("{files} {sample.target}")
+      expect result.exit_code == 1 and result.stdout == ""
+      expect result.stderr.starts_with("coverage: bad.csv:{line}: ")
+      expect result.stderr.contains(slip.words)
+    }
+  })
+}

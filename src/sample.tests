@@ -113,7 +113,7 @@ fn typed_time(edit rng: Rng, minute: Int) -> Text {
   if time.starts_with("0") and rng.chance(0.5) { time[1..] } else { time }
 }
 
-pub fn typed_span(edit rng: Rng, span: Span) -> Text {
+fn typed_span(edit rng: Rng, span: Span) -> Text {
   says_24 = span.end % 1440 == 0 and (span.end - span.start == 1440 or rng.chance(0.5))
   end = if says_24 { "24:00" } else { typed_time(edit rng, span.end) }
   "{typed_time(edit rng, span.start)}{["-", "–", " - "][rng.below(3)]}{end}"
@@ -199,3 +199,66 @@ test "the days often have what's hard to get right" {
   expect days.count(each => each.needs.size == 96) >= 5
   expect days.count(each => each.end() > 1440 and each.best_moves(2).size == 2) >= 15
 }
+
+// The mistakes that can be put in a file, each with some words of its report.
+pub table Slip         | is_in_roster: Bool | words: Str {
+  bad_time             | false              | "isn't a time"
+  skipped_quarter      | false              | "expected the next quarter hour"
+  negative_calls       | false              | "isn't a number of calls"
+  too_many_calls       | false              | "over a million agents"
+  no_name              | true               | "the name is missing"
+  bad_shift            | true               | "isn't a shift"
+  bad_break            | true               | "isn't a break"
+  early_break          | true               | "isn't inside the shift"
+  late_break           | true               | "isn't inside the shift"
+  late_window          | true               | "isn't inside the shift"
+  break_outside_window | true               | "isn't inside its window"
+  overlapping_breaks   | true               | "overlaps the break"
+  double_shift         | true               | "already works"
+}
+
+// Returns the file that the slip belongs in, and the line that it's on. The day needs at least one
+// shift and two quarters. Times are wrong by a single minute where they can be.
+pub fn with_slip(edit rng: Rng, given: Day, slip: Slip) -> (Text, Int) {
+  var rows = if slip.is_in_roster {
+    roster_table(edit rng, given)
+  } else {
+    calls_table(edit rng, given)
+  }
+
+  var at = 1 + rng.below(rows.size - 1)
+  shift = given.shifts[(at - 1) % given.shifts.size]
+  (start, end) = (shift.span.start, shift.span.end)
+
+  match slip {
+    :bad_time => rows[at][0] = "9:75"
+    :skipped_quarter => {
+      at = max(at, 2)
+      rows[at][0] = shown_time(given.start + 15 * at)
+    }
+    :negative_calls => rows[at][1] = "-0.5"
+    :too_many_calls => rows[at][1] = "5000001"
+    :no_name => rows[at][0] = ""
+    :bad_shift => rows[at][1] = shown_time(start)
+    :bad_break => rows[at][2 + rng.below(3)] = "later"
+    :early_break => rows[at][2] = times(start - 1, start + 5)
+    :late_break => rows[at][2] = times(end - 5, end + 1)
+    :late_window => rows[at][2] = "{times(end - 5, end)} ({times(end - 10, end + 1)})"
+    :break_outside_window => rows[at][2] = "{times(end - 5, end)} ({times(end - 10, end - 1)})"
+    :overlapping_breaks => {
+      rows[at][2] = times(end - 5, end)
+      rows[at][3] = times(end - 10, end - 4)
+    }
+    :double_shift => {
+      last_minute = min(end, given.end()) - 1
+      name = shift.name.upper_ascii().replace(" ", "  ")
+      at += 1 + rng.below(rows.size - at)
+      rows.insert(at, [name, times(last_minute, last_minute + 60), "", "", ""])
+    }
+  }
+
+  written = file(edit rng, rows)
+  (written.text, written.lines[at])
+}
+
+fn times(start: Int, end: Int) -> Text { shown_span(Span { start, end }) }
