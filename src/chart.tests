@@ -1,6 +1,6 @@
 import ./clock { Span }
 import ./forecast
-import ./picture { between, elements, line_values, shaded }
+import ./picture { between, elements, line_values, number, shaded }
 import ./roster { Shift }
 
 const usual = Target { percent: 80.0, wait: 20s, handling: 3m }
@@ -57,4 +57,38 @@ test "a quiet day has no shortage, and a title can't add markup" {
   svg = draw("<b> & co", usual, day_of([Level { need: 0, present: 0 }]))
   expect svg.contains("Every quarter hour has the agents that it needs.")
   expect svg.contains(">&lt;b&gt; &amp; co<") and not svg.contains("<b>")
+}
+
+test "each run of shortages is labeled under its deepest bar" {
+  levels =
+    [(3, 2), (5, 2), (1, 4), (2, 0), (1, 0)].map(((need, present)) => Level { need, present })
+  gaps = picture.panel_of(draw("Tomorrow", usual, day_of(levels)), "Present minus needed")
+  bars = elements(gaps, "rect", "shortage bar")
+  labels = elements(gaps, "text", "depth middle")
+  expect labels.size == 2
+  for at, bar in [bars[1], bars[2]] {
+    expect (number(labels[at], "x") - number(bar, "x") - number(bar, "width") / 2.0).abs() < 0.02
+    expect (number(labels[at], "y") - number(bar, "y") - number(bar, "height") - 12.0).abs() < 0.02
+  }
+}
+
+// The red and the blue in a class's fill.
+fn red_and_blue(svg: Str, class: Str) -> (Int, Int) {
+  color =
+    between(svg, "\n.{class} \{ fill: #", ";").parse_digits(16) else panic("that's not a color")
+  (color >> 16, color & 0xff)
+}
+
+test "shortages are red and surpluses blue, and the legend names what's drawn" {
+  svg = draw("Tomorrow", usual, day_of([Level { need: 1, present: 0 }]))
+  (shortage, surplus) = (red_and_blue(svg, "shortage"), red_and_blue(svg, "surplus"))
+  expect shortage.0 > shortage.1 and surplus.1 > surplus.0
+
+  (class, label) = each(
+    ("need", "Needed"),
+    ("present", "Present"),
+    ("shortage", "Shortage"),
+    ("surplus", "Surplus"),
+  )
+  expect picture.legend_labels(svg, class) == [label]
 }

@@ -92,6 +92,35 @@ test "a move is drawn from the shortage to the surplus, with its effect" with sc
   })
 }
 
+test "an arrow has a head, and the legend names a move's parts" with scenarios {
+  with_tool(() => {
+    svg = run_command("calls.csv roster.csv {target}").stdout
+    expect between(svg, "\n.arrow \{", "\n").contains("marker-end: url(#arrowhead)")
+    expect svg.contains("<marker id='arrowhead' ")
+    expect ["after", "window", "old", "new"].flat_map(class => picture.legend_labels(svg, class))
+      == ["Present after moves", "Allowed window", "Rostered", "Suggested"]
+  })
+}
+
+// Seven agents break together in the rush, and all of them are spare after it.
+test "five moves are suggested unless --moves says otherwise" with scenarios {
+  (option, arrows) = each(("", 5), (" --moves 6", 6), (" --moves 20", 7))
+  with_tool(() => {
+    write_file("calls.csv", "time,calls\n09:00,50\n09:15,0\n")
+    rows = List.filled_by(7, at => "Agent {at},9:00-9:30,9:00-9:15 (9:00-9:30)\n")
+    write_file("roster.csv", "name,shift,break\n{rows.join("")}")
+    expect run_command("calls.csv roster.csv {target}{option}").stdout.count("class='arrow'")
+      == arrows
+  })
+}
+
+test "--title sets the heading" with scenarios {
+  with_tool(() => {
+    svg = run_command("calls.csv roster.csv {target} --title Monday").stdout
+    expect between(elements(svg, "text", "title")[0], ">", "<") == "Monday"
+  })
+}
+
 test "moves can be turned off" with scenarios {
   with_tool(() => {
     svg = run_command("calls.csv roster.csv {target} --moves 0").stdout

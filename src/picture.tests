@@ -146,3 +146,10 @@ fn only(svg: Str, tag: Str, class: Str) -> Text {
   expect found.size == 1
   found[0]
 }
+
+// What the legends say beside their samples of this class.
+pub fn legend_labels(svg: Str, class: Str) -> List<Text> {
+  elements(svg, "path", class)
+    .filter(key => key.contains("<text"))
+    .map(key => copy between(between(key, "<text", "</text>"), ">", "<"))
+}

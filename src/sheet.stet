@@ -68,6 +68,10 @@ test "a spreadsheet's habits are accepted" {
     == [Row { line: 3, cells: ["Ana", "9:00-17:00"] }, Row { line: 5, cells: ["Bo", ""] }]
 }
 
+test "a line break in a cell counts toward the lines after it" {
+  expect read("name\n\"Ana\nB\"\nBo\n").rows.map(row => row.line) == [2, 4]
+}
+
 test "a broken file is refused" {
   expect read("\n") fails Mistake { line: 1, .. }
   expect read("a,b\n1,2\n1,2,3\n") fails Mistake { line: 3, .. }
