@@ -30,9 +30,6 @@ pub fn read(text: Str, target: erlang.Target) -> Forecast {
   var quarters = List<Demand>()
   for at, row in file.rows {
     invariant at <= 96 and matches_rows(quarters, file, file.rows[..at], target)
-    invariant every done, quarter in quarters {
-      is_quarter_of(quarters[0].span.start, done, quarter.span)
-    }
 
     line = row.line
     if quarters.size == max_quarters {

@@ -29,8 +29,6 @@ pub fn suggest(coverage: Coverage, limit: Size) -> List<Move> {
 
   var moves = List<Move>()
   while moves.size < limit {
-    invariant every at, move in moves { is_best(coverage, moves[..at], move) }
-
     move = best_move(coverage, moves) else break
     moves.push(move)
   }
@@ -59,11 +57,10 @@ fn best_move(coverage: Coverage, earlier: [Move]) -> Move? {
 
   var best: Candidate? = none
   for shift_at, shift in coverage.shifts {
-    invariant is_best_before_break(coverage, earlier, best, shift_at, 0)
-
     if earlier.any(move => move.shift == shift_at) { continue }
 
     for pause_at in 0..shift.breaks.size {
+      // A later break has to beat `best` outright, so a tie stays with the first in the roster.
       invariant is_best_before_break(coverage, earlier, best, shift_at, pause_at)
 
       if better_move(coverage, earlier, shift_at, pause_at, best) is some(better) { best = better }

@@ -61,6 +61,8 @@ pub proof fn no_choice_creates_or_deepens_a_shortage(
   suggested = suggest(coverage, limit)
   taken = suggested.filter(move => not declined.has(move.shift))
   shifts = coverage.shifts
+
+  // Declining a move never takes more agents, and all the moves together take only spare ones.
   prove agents_taken(shifts, taken, quarter.span) <= agents_taken(shifts, suggested, quarter.span)
   only_taken_agents_leave(shifts, taken, quarter.span)
   prove staying(shifts, applied(shifts, taken), quarter.span)

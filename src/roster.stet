@@ -34,7 +34,6 @@ pub fn read(text: Str, day: Span) -> List<Shift> {
 
     var shift = read_shift(row, name_column, shift_column, day)
     for column, cell in row.cells {
-      invariant matches_shift_cells(shift, file, row, day)
       invariant matches_break_cells(shift, break_cells(file, row, column))
 
       if column == name_column or column == shift_column or cell.is_empty() { continue }

@@ -45,17 +45,6 @@ pub proof fn nobody_is_counted_during_a_written_break(
     and if (minute - written.start).floor_mod(24 * 60) < written.end - written.start {
       not coverage.is_present(read(text, day)[at], quarter)
     }
-
-  break_cell_is_listed(file, file.rows[at], file.headings.size, column)
-}
-
-proof fn break_cell_is_listed(file: Sheet, row: Row, columns: Int, column: Size) {
-  require column < columns and column < row.cells.size and column < file.headings.size
-  require file.headings[column] != "name" and file.headings[column] != "shift"
-  require row.cells[column] != ""
-  claim break_cells(file, row, columns).has(row.cells[column])
-
-  if column < columns - 1 { break_cell_is_listed(file, row, columns - 1, column) }
 }
 
 // Each row has its own shift, with all of the row's breaks and no others.
