@@ -2,7 +2,7 @@
 
 ## Open questions
 - **Does someone who works part of a quarter hour count in it?** The spec doesn't say. For now they don't: a break from 10:10 to 10:20 takes its agent out of both 10:00 and 10:15. So the chart may overstate a shortage, but can't hide one.
-- **Which night is a shift of 22:00-06:00, when the forecast covers the whole day?** For now it's the night that begins on that day. The people who are left from the night before are entered as 00:00-06:00.
+- **Which night is a shift of 22:00-06:00, when the forecast covers the whole day?** For now it's the night that begins on that day. The people who are left from the night before are entered as 00:00-06:00. The same goes for any shift that could touch both ends of a forecast: on one from 06:00 to 06:00, a shift of 05:00-13:00 counts only in the last hour, and this morning's people are entered as 06:00-13:00.
 - **Who sets a break's allowed window?** For now the roster does, for each break. A break without a window is never moved.
 
 ## Rules that must always hold
