@@ -11,13 +11,17 @@ type Levels = List<Level> where 1 <= it.size <= 96
 
 // A day from 09:00 that has these numbers.
 fn day_of(levels: [Level]) -> Outlook {
+  day_with(levels.map(level => Size(level.need)), levels.map(level => Size(level.present)))
+}
+
+fn day_with(needs: [Size], present: [Size]) -> Outlook {
   var shifts = List<Shift>()
-  for at, level in levels {
+  for at, count in present {
     span = Span { start: 540 + at * 15, end: 555 + at * 15 }
-    for _ in 0..level.present { shifts.push(Shift { name: "someone", span, breaks: [] }) }
+    for _ in 0..count { shifts.push(Shift { name: "someone", span, breaks: [] }) }
   }
 
-  coverage = Coverage(shifts, forecast.with_needs(levels.map(level => Size(level.need))))
+  coverage = Coverage(shifts, forecast.with_needs(needs))
   Outlook { coverage, suggested: [], after: coverage }
 }
 
@@ -91,4 +95,11 @@ test "shortages are red and surpluses blue, and the legend names what's drawn" {
     ("surplus", "Surplus"),
   )
   expect picture.legend_labels(svg, class) == [label]
+}
+
+test "a small shortage shows beside a large surplus" {
+  outlook = day_with([498, 369], [496, 496])
+  gaps = picture.panel_of(draw("Tomorrow", usual, outlook), "Present minus needed")
+  first = outlook.coverage.quarters[0]
+  expect picture.visible_shading(gaps, "shortage", first.span, outlook.coverage.day) >= 1.5
 }

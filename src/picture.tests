@@ -153,3 +153,13 @@ pub fn legend_labels(svg: Str, class: Str) -> List<Text> {
     .filter(key => key.contains("<text"))
     .map(key => copy between(between(key, "<text", "</text>"), ">", "<"))
 }
+
+// The most pixels of height that show in this shade over `span`. A bar's white outline hides one.
+pub fn visible_shading(panel: Str, shade: Str, span: Span, hours: Span) -> F64 {
+  rects = panel.split_text("<rect class='{shade}").list()[1..].map(rest => copy rest.cut('\n').0)
+  heights = rects.filter(rect => span_of(rect, hours) == span).map(rect => {
+    number(rect, "height") - if rect.starts_with(" bar'") { 1.0 } else { 0.0 }
+  })
+
+  heights.max() else 0.0
+}
