@@ -1,3 +1,4 @@
+import random
 import ./clock { Span }
 import ./forecast
 import ./picture { between, elements, line_values, number, shaded }
@@ -102,4 +103,23 @@ test "a small shortage shows beside a large surplus" {
   gaps = picture.panel_of(draw("Tomorrow", usual, outlook), "Present minus needed")
   first = outlook.coverage.quarters[0]
   expect picture.visible_shading(gaps, "shortage", first.span, outlook.coverage.day) >= 1.5
+}
+
+test "at any scale, each shortage and surplus shows, and nothing else is shaded" (seed: u64) {
+  var rng = random.new(seed)
+  count = 1 + rng.below(96)
+  needs = List.filled_by(count, _ => Size(rng.below([3, 30, 3000][rng.below(3)])))
+  present = List.filled_by(count, _ => Size(rng.below([3, 30, 300][rng.below(3)])))
+  outlook = day_with(needs, present)
+
+  gaps = picture.panel_of(draw("Tomorrow", usual, outlook), "Present minus needed")
+  at = rng.below(count)
+  span = outlook.coverage.quarters[at].span
+  for (shade, is_due) in [
+    ("shortage", present[at] < needs[at]),
+    ("surplus", present[at] > needs[at]),
+  ] {
+    height = picture.visible_shading(gaps, shade, span, outlook.coverage.day)
+    if is_due { expect height >= 1.5 } else { expect height == 0.0 }
+  }
 }
