@@ -26,3 +26,4 @@
 - A move never relies on an agent that another move frees, so swaps and chains of moves aren't suggested.
 - A break is never moved outside the forecast's hours, where the need is unknown.
 - `--out` can't name one of the two input files.
+- In the panel of present minus needed, every shortage and surplus is at least two pixels high, however small it is on that scale.

@@ -117,11 +117,11 @@ fn gap_panel(coverage: Coverage, top: F64, bottom: F64) -> Html {
   for quarter in quarters {
     (shortage, surplus) = (F64(quarter.shortage()), F64(quarter.surplus()))
     if shortage > 0.0 {
-      svg.add(panel.bar("shortage bar", quarter.span, -shortage, 0.0))
+      svg.add(panel.outlined_bar("shortage", quarter.span, -shortage))
     }
 
     if surplus > 0.0 {
-      svg.add(panel.bar("surplus bar", quarter.span, 0.0, surplus))
+      svg.add(panel.outlined_bar("surplus", quarter.span, surplus))
     }
   }
 

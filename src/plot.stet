@@ -5,6 +5,7 @@ import ./clock { Span }
 pub const width = 1200
 pub const left = 64.0
 pub const right = 1168.0
+const sliver_height = 2.0
 
 // A band of the picture in which `low` is at the bottom and `high` at the top.
 pub data Panel { day: Span, top: F64, bottom: F64, low: F64, high: F64 }
@@ -58,6 +59,19 @@ pub fn Panel.axis(self, heading: Str, step: F64) -> Html {
 // The area between two values, over a span of time.
 pub fn Panel.bar(self, class: Str, span: Span, low: F64, high: F64) -> Html {
   box(class, @day, span, @y(high), @y(low))
+}
+
+// A bar from zero, with a white outline to part it from the next. That would hide a thin one, which
+// gets a plain sliver over it.
+pub fn Panel.outlined_bar(self, class: Str, span: Span, value: F64) -> Html {
+  var svg = @bar("{class} bar", span, min(value, 0.0), max(value, 0.0))
+  zero = @y(0.0)
+  if (@y(value) - zero).abs() < sliver_height + 1.0 {
+    top = if value > 0.0 { zero - sliver_height } else { zero }
+    svg.add(box("{class} sliver", @day, span, top, top + sliver_height))
+  }
+
+  svg
 }
 
 pub fn box(class: Str, day: Span, span: Span, top: F64, bottom: F64) -> Html {
