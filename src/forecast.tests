@@ -50,3 +50,8 @@ pub fn with_needs(needs: [Size]) -> Forecast {
 
   Forecast { day: Span { start: 540, end: 540 + needs.size * 15 }, quarters }
 }
+
+test "ditto marks can't swallow the last quarter" {
+  expect mistake_in("time,calls,note\n09:00,5,sale\n09:15,5,\"\n09:30,50,\"\n")
+    == "3: a quotation mark in this row isn't closed until a later row"
+}

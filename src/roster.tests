@@ -81,3 +81,8 @@ test "a cell that can't be read is refused" {
     each("noon", "12:00", "12:00-12:30 (11:00-13:00", "12:00-12:30 ()", "9:00-9:15 10:00-10:15")
   expect mistake_in("Ana,9:00-17:00,{cell}").starts_with("2: \"{cell}\" isn't a break")
 }
+
+test "ditto marks can't swallow the rows between them" {
+  expect mistake_in("Ana,6:00-8:00\n\",9:00-12:00\nBo,6:00-8:00\n\",9:00-12:00")
+    == "3: a quotation mark in this row isn't closed until a later row"
+}
