@@ -27,3 +27,4 @@
 - A break is never moved outside the forecast's hours, where the need is unknown.
 - `--out` can't name one of the two input files.
 - In the panel of present minus needed, every shortage and surplus is at least two pixels high, however small it is on that scale.
+- A quoted cell may have several lines. But if one has a time between separators, as a row does, the cell is refused as a pair of stray quotation marks.

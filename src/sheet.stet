@@ -1,5 +1,6 @@
 // Reads the CSV files that a spreadsheet saves.
 import csv
+import ./clock
 
 // A mistake in one of the user's files.
 pub data Mistake { line: Int, message: Text }
@@ -16,9 +17,15 @@ pub data Row { line: Int, cells: List<Text> }
 
 // Empty rows are left out, and short ones are filled with empty cells.
 pub fn read(text: Str) -> Sheet {
-  var reader = csv.reader(text, csv.guess_separator(text))
+  separator = csv.guess_separator(text)
+  var reader = csv.reader(text, separator)
   var rows = List<Row>()
   while (reader.next() catch e { fail Mistake { line: e.line, message: "{e.kind.message()}" } }) {
+    if reader.row.any(cell => holds_a_row(cell, separator)) {
+      message = "a quotation mark in this row isn't closed until a later row"
+      fail Mistake { line: reader.line, message }
+    }
+
     cells: List<Text> = reader.row.map(cell => copy cell.trim())
     if cells.any(cell => not cell.is_empty()) { rows.push(Row { line: reader.line, cells }) }
   }
@@ -35,6 +42,16 @@ pub fn read(text: Str) -> Sheet {
   }
 
   Sheet { heading_line: top.line, headings, rows }
+}
+
+// Two stray quotation marks, such as ditto marks, make one cell of all that's between them. Every
+// row of our files has a time or a span between its separators, which a name or a note seldom has.
+fn holds_a_row(cell: Str, separator: csv.Separator) -> Bool {
+  cell.has('\n') and cell.lines().any(line => {
+    line.has(separator) and line.split(separator).any(piece => {
+      clock.parse_time(piece) is not none or clock.parse_span(piece) is not none
+    })
+  })
 }
 
 // The position of the column that has this heading.
@@ -70,6 +87,11 @@ test "a spreadsheet's habits are accepted" {
 
 test "a line break in a cell counts toward the lines after it" {
   expect read("name\n\"Ana\nB\"\nBo\n").rows.map(row => row.line) == [2, 4]
+}
+
+test "a name, a note or a break may take several lines" {
+  cell = each("Dev,\nJr", "sale at\n09:15\nso busy, maybe", "12:00-12:30\n(11:00-14:00)")
+  expect read("a,b\n1,\"{cell}\"\n").rows == [Row { line: 2, cells: ["1", cell] }]
 }
 
 test "a broken file is refused" {
