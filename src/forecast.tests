@@ -55,3 +55,8 @@ test "ditto marks can't swallow the last quarter" {
   expect mistake_in("time,calls,note\n09:00,5,sale\n09:15,5,\"\n09:30,50,\"\n")
     == "3: a quotation mark in this row isn't closed until a later row"
 }
+
+test "1.200 between semicolons isn't taken for 1.2 calls" {
+  expect mistake_in("time;calls\n09:00;990\n09:15;1.200\n")
+    == "3: \"1.200\" could be thousands or a fraction, so write 1200 or 1.2000"
+}
