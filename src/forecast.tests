@@ -60,3 +60,16 @@ test "1.200 between semicolons isn't taken for 1.2 calls" {
   expect mistake_in("time;calls\n09:00;990\n09:15;1.200\n")
     == "3: \"1.200\" could be thousands or a fraction, so write 1200 or 1.2000"
 }
+
+type ManyCalls = Int where 0 <= it <= 2_000_000
+
+test "however a spreadsheet groups the thousands, calls are read right or refused" (
+  calls: ManyCalls,
+) {
+  (separator, mark) =
+    each((",", ","), ("\t", ","), (";", "."), (";", " "), (";", "\u{a0}"), (";", "'"))
+  text = "time{separator}calls\n09:00{separator}\"{calls.with_commas().replace(",", mark)}\"\n"
+  expect (read(text, usual).quarters[0].calls == F64(calls)) catch e {
+    calls >= 1000 and e.line == 2
+  }
+}
