@@ -1,4 +1,5 @@
 // Reads the expected calls, and works out the agents that each quarter hour needs.
+import csv
 import ./clock { Span }
 import ./erlang
 import ./sheet { Mistake, Row, Sheet }
@@ -37,7 +38,7 @@ pub fn read(text: Str, target: erlang.Target) -> Forecast {
     }
 
     span = read_quarter(row.cells[time_column], quarters.last()?.span, line)
-    calls = read_calls(row.cells[calls_column], line)
+    calls = read_calls(row.cells[calls_column], file.separator, line)
     load = erlang.offered_load(calls, 1m * quarter_minutes, target.handling)
       else fail Mistake { line, message: "these calls would keep over a million agents busy" }
     quarters.push(Demand { span, calls, need: erlang.agents_needed(load, target) })
@@ -61,9 +62,24 @@ fn read_quarter(cell: Str, previous: Span?, line: Int) -> Span {
   Span { start, end: start + quarter_minutes }
 }
 
-fn read_calls(cell: Str, line: Int) -> F64 {
+fn read_calls(cell: Str, separator: csv.Separator, line: Int) -> F64 {
+  // Most spreadsheets that save semicolons group thousands with a point, but Swiss ones don't.
+  if separator == ';' and could_be_thousands(cell) {
+    message =
+      "\"{cell}\" could be thousands or a fraction, so write {cell.replace(".", "")} or {cell}0"
+    fail Mistake { line, message }
+  }
+
   if cell.to_float() is some(calls) and calls >= 0.0 { return calls }
   fail Mistake { line, message: "\"{cell}\" isn't a number of calls such as 12 or 12.5" }
+}
+
+fn could_be_thousands(cell: Str) -> Bool {
+  (thousands, some(rest)) = cell.cut('.') else return false
+  thousands.size <= 3
+    and not thousands.starts_with("0")
+    and rest.size == 3
+    and [thousands, rest].all(digits => digits.parse_digits(10) is not none)
 }
 
 // Each row has its own quarter, at the row's time, with the row's calls and the need for them.

@@ -73,3 +73,10 @@ test "however a spreadsheet groups the thousands, calls are read right or refuse
     calls >= 1000 and e.line == 2
   }
 }
+
+test "a fraction that can't be thousands is read" {
+  (cell, calls) =
+    each(("1.2", 1.2), ("1.25", 1.25), ("1.2000", 1.2), ("0.125", 0.125), ("1200.125", 1200.125))
+  expect read("time;calls\n09:00;{cell}\n", usual).quarters[0].calls == calls
+  expect read("time,calls\n09:00,1.200\n", usual).quarters[0].calls == 1.2
+}

@@ -7,6 +7,7 @@ pub data Mistake { line: Int, message: Text }
 
 // The headings are in lower case, and neither they nor the cells have spaces around them.
 pub type Sheet {
+  pub readonly separator: csv.Separator,
   pub readonly heading_line: Int,
   pub readonly headings: List<Text>,
   pub readonly rows: List<Row>,
@@ -41,7 +42,7 @@ pub fn read(text: Str) -> Sheet {
     row.cells.grow_to(headings.size, "")
   }
 
-  Sheet { heading_line: top.line, headings, rows }
+  Sheet { separator, heading_line: top.line, headings, rows }
 }
 
 // Two stray quotation marks, such as ditto marks, make one cell of all that's between them. Every
