@@ -367,3 +367,11 @@ test "wherever quotation marks stray, a file is refused or has all its rows" (se
   shifts = with_stray_quotes(edit rng, sample.roster_table(edit rng, day))
   expect (roster.read(shifts, day.hours()).size == day.shifts.size) catch _ { true }
 }
+
+test "a name that isn't UTF-8 is reported with its line" with scenarios {
+  with_tool(() => {
+    write_file("old.csv", concat(["name,shift\nAna,9:00-12:00\nZo", [0xe9], ",9:00-12:00\n"]))
+    expect run_command("calls.csv old.csv {target}")
+      == refusal(1, "old.csv:3: this line isn't UTF-8, so save the file as CSV UTF-8")
+  })
+}
