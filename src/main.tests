@@ -152,7 +152,9 @@ test "damaged input is charted or refused, and never crashes" (
 
     result = run_command("calls.csv roster.csv {target}")
     if bytes.utf8() is none {
-      expect result.exit_code == 2 and result.stderr.contains("UTF-8")
+      line = bytes[..at].count(byte => byte == '\n') + 1
+      expect result
+        == refusal(1, "{name}:{line}: this line isn't UTF-8, so save the file as CSV UTF-8")
     } else if result.stderr.is_empty() {
       expect result.exit_code == 0 and result.stdout.ends_with("</svg>\n")
     } else {
