@@ -43,14 +43,14 @@ fn mistake_in(file: cli.File, mistake: Mistake) -> Failure {
 
 // Refuses a file that the chart would overwrite.
 fn read_input(file: cli.File, out: Path?) -> Text {
-  text = io.read_text(file.path()) catch e { fail Failure { exit_code: 2, message: "{e}" } }
+  bytes = io.read(file.path()) catch e { fail Failure { exit_code: 2, message: "{e}" } }
   is_output =
     out is some(path) and (io.is_same_file(file.path(), path) catch e { fail not_written(e) })
   if is_output {
     fail Failure { exit_code: 2, message: "--out would overwrite {file.text()}" }
   }
 
-  text
+  sheet.decode(bytes) catch e { fail mistake_in(file, e) }
 }
 
 fn not_written(error: io.Error) -> Failure {

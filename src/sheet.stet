@@ -16,6 +16,14 @@ pub type Sheet {
 
 pub data Row { line: Int, cells: List<Text> }
 
+pub fn decode(bytes: [u8]) -> Text {
+  if bytes.utf8() is some(text) { return text }
+
+  at = bytes.split('\n').list().find_where(line => line.utf8() is none)
+    else panic("no character spans two lines")
+  fail Mistake { line: at + 1, message: "this line isn't UTF-8, so save the file as CSV UTF-8" }
+}
+
 // Empty rows are left out, and short ones are filled with empty cells.
 pub fn read(text: Str) -> Sheet {
   separator = csv.guess_separator(text)
