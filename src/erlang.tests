@@ -87,3 +87,5 @@ test "large centers, up to the limit" {
   expect need(25_000.0, 15m, 95.0, 5s) == 25_195
   expect need(1e6, 15m, 99.9, 0s) == 1_003_118
 }
+
+test "a target close to 100% that's met exactly is met" { expect need(0.002, 9s, 99.998, 0s) == 1 }
