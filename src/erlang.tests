@@ -89,3 +89,12 @@ test "large centers, up to the limit" {
 }
 
 test "a target close to 100% that's met exactly is met" { expect need(0.002, 9s, 99.998, 0s) == 1 }
+
+test "a tie is met however many places the target has, and a near miss isn't" {
+  scale = 10.pow(each(1..=8))
+  late = each(1..100)
+  calls = F64(late) / F64(scale)
+  met = 100 * scale - late
+  expect need(calls, 9s, Percent(F64(met) / F64(scale)), 0s) == 1
+  expect need(calls, 9s, Percent(F64(met * 100 + 1) / F64(scale * 100)), 0s) == 2
+}
