@@ -16,7 +16,7 @@
 
 ## Other rules
 - A quarter with no calls needs nobody. Any other needs more agents than its load in erlangs, however long callers may wait.
-- A target that's met exactly is met. The share of late calls gets one part in a trillion of slack, so that rounding can't decide a tie.
+- A target that's met exactly is met. The share of late calls gets one part in a trillion of slack, besides the rounding of the target as it was typed, so that rounding can't decide a tie.
 - The target has to be above 0% and below 100%, since no number of agents reaches 100% under the formula.
 - A quarter whose calls would keep over a million agents busy is refused as a mistake.
 - Each shift is taken to start in the 24 hours before the forecast ends. Days have no clock changes, so a forecast that skips or repeats an hour is refused.

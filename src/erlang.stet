@@ -17,6 +17,10 @@ pub data Target { percent: Percent, wait: WaitTime, handling: HandlingTime }
 // rounding from deciding such a tie.
 const tie_slack = 1e-12
 
+// A percentage is stored within this much of what was typed. That matters close to 100, where
+// little is left of it for the late calls.
+const percent_rounding = 7.2e-15
+
 // Returns none if the load is over the limit.
 pub fn offered_load(calls: F64, period: Duration, handling: HandlingTime) -> Load? {
   Load.of(calls * handling.float_seconds() / period.float_seconds())
@@ -46,7 +50,7 @@ fn meets_target(agents: Int, load: Load, blocking: F64, target: Target) -> Bool 
 
   waiting = F64(agents) * blocking / (spare + load * blocking)  // This is Erlang C.
   late = waiting * (-spare * target.wait.float_seconds() / target.handling.float_seconds()).exp()
-  late <= (100.0 - target.percent) / 100.0 * (1.0 + tie_slack)
+  late <= (100.0 - target.percent + percent_rounding) / 100.0 * (1.0 + tie_slack)
 }
 
 pub spec fn is_fewest_enough(agents: Int, load: Load, target: Target) -> Bool {
