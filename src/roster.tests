@@ -86,3 +86,9 @@ test "ditto marks can't swallow the rows between them" {
   expect mistake_in("Ana,6:00-8:00\n\",9:00-12:00\nBo,6:00-8:00\n\",9:00-12:00")
     == "3: a quotation mark in this row isn't closed until a later row"
 }
+
+test "a no-break space is a space, in headings, times and empty cells" {
+  text = "name ,shift,break,lunch\nAna,9:00 - 17:00 , ,12:00-12:30 (11:00-13:00) \n \n"
+  expect read(text.replace(" ", each("\u{a0}", "\u{202f}", "\u{3000}")), whole_day)
+    == read(text, whole_day)
+}
