@@ -1,5 +1,6 @@
 // Times are minutes after the midnight that begins the forecast's first day. So a time on the
 // evening before is negative, and one on the morning after is 1,440 or more.
+import unicode
 
 pub const minutes_per_day = 24 * 60
 
@@ -30,7 +31,7 @@ pub fn time_text(minute: Int) -> Text {
 
 // Reads a time from 0:00 to 24:00.
 pub fn parse_time(text: Str) -> Int? {
-  (hour_text, some(minute_text)) = text.trim().cut(':') else return none
+  (hour_text, some(minute_text)) = unicode.trim(text).cut(':') else return none
   if hour_text.size > 2 or minute_text.size != 2 { return none }
 
   hour = try hour_text.parse_digits(10)

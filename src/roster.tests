@@ -48,7 +48,8 @@ test "a name is the same person however it's spaced or typed" {
     "ZOE\u{301} b",
   )
 
-  expect mistake_in("Zoé B,9:00-17:00\n{name},9:00-17:00") == "3: {name} already works 09:00–17:00"
+  expect mistake_in("Zoé B,9:00-17:00\n{name},9:00-17:00")
+    == "3: {unicode.trim(name)} already works 09:00–17:00"
   expect mistake_in("{name},9:00-17:00\nZoé B,9:00-17:00") == "3: Zoé B already works 09:00–17:00"
 }
 

@@ -1,5 +1,6 @@
 // Reads the CSV files that a spreadsheet saves.
 import csv
+import unicode
 import ./clock
 
 // A mistake in one of the user's files.
@@ -35,7 +36,7 @@ pub fn read(text: Str) -> Sheet {
       fail Mistake { line: reader.line, message }
     }
 
-    cells: List<Text> = reader.row.map(cell => copy cell.trim())
+    cells: List<Text> = reader.row.map(cell => copy unicode.trim(cell))
     if cells.any(cell => not cell.is_empty()) { rows.push(Row { line: reader.line, cells }) }
   }
 
