@@ -1,0 +1,33 @@
+import unicode
+import ./forecast
+import ./picture
+import ./roster { Break, Shift }
+
+// The lane of a move from 13:00 to 13:15, on a day from 09:00 to 21:00.
+fn lane_for(name: Str, label: Str, window: Span = Span { start: 780, end: 810 }) -> picture.Lane {
+  expected = forecast.with_needs(List.filled(48, Size(0)))
+  pause = Break { label, span: Span { start: 780, end: 795 }, window }
+  coverage = Coverage([Shift { name, span: expected.day, breaks: [pause] }], expected)
+  move = Move { shift: 0, pause: 0, to: Span { start: 795, end: 810 } }
+  picture.lanes(lanes(coverage, [move], 0.0).xml())[0]
+}
+
+// By Unicode's rules, numbers follow the direction of the last letter or mark before them, unless a
+// control character overrides it.
+fn shows_times_left_to_right(lane: picture.Lane) -> Bool {
+  (before, some(_)) = lane.caption.cut_text("13:00–13:15 → 13:15–13:30") else return false
+  var is_forward = true
+  for char in before.replace("</tspan>", "").chars {
+    match char {
+      '\u{202a}'..='\u{202e}' | '\u{2066}'..='\u{2069}' => return false
+      '\u{590}'..='\u{8ff}' | '\u{200f}' => is_forward = false
+      else => if char == '\u{200e}' or unicode.is_letter(char) { is_forward = true }
+    }
+  }
+
+  is_forward
+}
+
+test "a Hebrew heading doesn't turn a move's times around" {
+  expect shows_times_left_to_right(lane_for("דנה", "הפסקה"))
+}
