@@ -1,3 +1,4 @@
+import random
 import unicode
 import ./forecast
 import ./picture
@@ -30,4 +31,17 @@ fn shows_times_left_to_right(lane: picture.Lane) -> Bool {
 
 test "a Hebrew heading doesn't turn a move's times around" {
   expect shows_times_left_to_right(lane_for("דנה", "הפסקה"))
+}
+
+fn made_of(edit rng: random.Rng, pieces: [Str], most: Int) -> Text {
+  List.filled_by(1 + rng.below(most), _ => pieces[rng.below(pieces.size)]).join("")
+}
+
+test "no name or heading changes the direction of a move's times" (seed: u64) {
+  var rng = random.new(seed)
+  pieces =
+    "Ana|é|דנה|سارة|2| |(|\u{200f}|\u{61c}|\u{202b}|\u{202e}|\u{2067}|\u{2069}".split('|').list()
+  expect shows_times_left_to_right(
+    lane_for(made_of(edit rng, pieces, 3), made_of(edit rng, pieces, 3))
+  )
 }
