@@ -29,3 +29,4 @@
 - In the panel of present minus needed, every shortage and surplus is at least two pixels high, however small it is on that scale.
 - A quoted cell may have several lines. But if one has a time between separators, as a row does, the cell is refused as a pair of stray quotation marks.
 - Cells may be separated by commas, semicolons, tabs or bars. A fraction has a point, and thousands aren't grouped. Between semicolons, a number such as 1.200 is refused, since it could be either.
+- A move's times read from left to right, whatever script the name and the heading are in.

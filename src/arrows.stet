@@ -7,6 +7,7 @@ import ./moves { Move }
 import ./plot { left, px, right }
 
 pub const lane_height = 46
+const left_to_right_mark = "\u{200e}"
 
 const arrowhead: Html = """
   <marker id='arrowhead' viewBox='0 0 10 10' refX='8' refY='5' markerWidth='5' markerHeight='5' orient='auto'><path class='new' d='M0,0 L10,5 L0,10 z'/></marker>
@@ -38,10 +39,24 @@ fn lane(coverage: Coverage, move: Move, top: F64) -> Html {
   svg.add(plot.box("old", day, from, bar_top, bar_bottom))
   svg.add(arrow(plot.middle_x(day, from), plot.middle_x(day, move.to), bar_top - 1.0))
 
-  label: Html = "<tspan class='name'>{shift.name}</tspan>, {pause.label}: {pause.span} → {move.to}"
+  (name, heading) = (self_contained(shift.name), self_contained(pause.label))
+  label: Html = "<tspan class='name'>{name}</tspan>, {heading}: {pause.span} → {move.to}"
   length = shift.name.char_count() + pause.label.char_count() + 30
   svg.add(caption(label, 7.0 * F64(length), day, window, bar_bottom - 2.0))
   svg
+}
+
+// Keeps the direction of the user's words, which may be Hebrew or Arabic, from running on into the
+// times after them.
+fn self_contained(words: Str) -> Text {
+  if words.is_ascii() { return words }
+
+  var shown = ""
+  for char in words.chars {
+    if char.is_space() or not char.is_unsafe_to_print() { shown.push_char(char) }
+  }
+
+  shown + left_to_right_mark
 }
 
 // A break that's worth moving touches the day, though it or its window may stick out.

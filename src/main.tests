@@ -193,7 +193,10 @@ test "from the two files, the chart gives the model's numbers and moves" (seed: 
     captions = best.map(move => {
       shift = day.shifts[move.shift]
       pause = shift.breaks[move.pause]
-      "{shift.name}</tspan>, {pause.label}: {sample.shown_span(pause.span)} → {sample.shown_span(move.to)}"
+
+      // It follows words that aren't ASCII.
+      mark = if shift.name == "Chloé" { "\u{200e}" } else { "" }
+      "{shift.name}{mark}</tspan>, {pause.label}: {sample.shown_span(pause.span)} → {sample.shown_span(move.to)}"
     })
 
     expect elements(svg, "tspan", "name").map(name => copy between(name, ">", "</text>"))
