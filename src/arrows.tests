@@ -45,3 +45,9 @@ test "no name or heading changes the direction of a move's times" (seed: u64) {
     lane_for(made_of(edit rng, pieces, 3), made_of(edit rng, pieces, 3))
   )
 }
+
+test "a Japanese name doesn't push the new time off the page" {
+  lane =
+    lane_for("山田太郎 東京第二コールセンター", "午後の休憩時間", Span { start: 600, end: 1005 })
+  expect picture.extent(lane.caption, 13.0).1 <= F64(plot.width)
+}

@@ -1,4 +1,5 @@
 // Reads a chart back from its SVG.
+import random
 import ./clock { Span }
 import ./plot { left, right }
 
@@ -162,4 +163,38 @@ pub fn visible_shading(panel: Str, shade: Str, span: Span, hours: Span) -> F64 {
   })
 
   heights.max() else 0.0
+}
+
+// The width of some words in ems. These are the widths of bold Arial, which is the wider, and of
+// Japanese characters.
+fn ems(words: Str) -> F64 {
+  words.char_list().sum(char => match char {
+    '\u{200e}' => 0.0
+    ' ' | ',' | 'i' => 0.278
+    ':' => 0.333
+    '0'..='9' | '–' | 'a' => 0.556
+    'n' => 0.611
+    'O' => 0.778
+    'ш' | 'M' => 0.833
+    'm' => 0.889
+    'W' => 0.944
+    '→' | '\u{3000}'..='\u{9fff}' => 1.0
+    else => panic("that character's width isn't listed")
+  })
+}
+
+// Made-up words, in one of several alphabets whose widths `extent` knows.
+pub fn measurable_words(edit rng: random.Rng, most: Int) -> Text {
+  letters = ["ain ", "OMW ", "m", "ш", "山田の", "0a Wi山"][rng.below(6)].char_list()
+  List.filled_by(1 + rng.below(most), _ => "{letters[rng.below(letters.size)]}").join("")
+}
+
+// The left and right ends of a text element, which has the style's `usual_size` unless it has its
+// own.
+pub fn extent(element: Str, usual_size: F64) -> (F64, F64) {
+  size = if element.contains(" font-size=") { number(element, "font-size") } else { usual_size }
+  words =
+    between(element, ">", "</text>").replace("<tspan class='name'>", "").replace("</tspan>", "")
+  (x, width) = (number(element, "x"), size * ems(words))
+  if element.starts_with(" end'") { (x - width, x) } else { (x, x + width) }
 }
