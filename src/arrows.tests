@@ -51,3 +51,19 @@ test "a Japanese name doesn't push the new time off the page" {
     lane_for("山田太郎 東京第二コールセンター", "午後の休憩時間", Span { start: 600, end: 1005 })
   expect picture.extent(lane.caption, 13.0).1 <= F64(plot.width)
 }
+
+test "whatever its words, a caption is in the margins and clear of its window" (seed: u64) {
+  var rng = random.new(seed)
+  window = Span { start: 780 - rng.below(241), end: 810 + rng.below(451) }
+  most = [3, 20, 80][rng.below(3)]
+  name = picture.measurable_words(edit rng, most)
+  lane = lane_for(name, picture.measurable_words(edit rng, most), window)
+
+  (start, end) = picture.extent(lane.caption, 13.0)
+  expect left <= start and end <= right
+
+  window_start = picture.number(lane.window, "x")
+  expect picture.number(lane.caption, "y") < picture.number(lane.window, "y")
+    or end < window_start
+    or start > window_start + picture.number(lane.window, "width")
+}

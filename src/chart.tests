@@ -123,3 +123,15 @@ test "at any scale, each shortage and surplus shows, and nothing else is shaded"
     if is_due { expect height >= 1.5 } else { expect height == 0.0 }
   }
 }
+
+test "whatever its words, a title is in the margins, and a short one has its full size" (
+  seed: u64,
+) {
+  var rng = random.new(seed)
+  words = picture.measurable_words(edit rng, 150)
+  title = elements(draw(words, usual, day_with([0], [0])), "text", "title")[0]
+  expect plot.px(picture.extent(title, 24.0).1) <= right
+  if words.char_count() <= 40 {
+    expect not title.contains(" font-size=") or number(title, "font-size") == 24.0
+  }
+}
