@@ -30,3 +30,4 @@
 - A quoted cell may have several lines. But if one has a time between separators, as a row does, the cell is refused as a pair of stray quotation marks.
 - Cells may be separated by commas, semicolons, tabs or bars. A fraction has a point, and thousands aren't grouped. Between semicolons, a number such as 1.200 is refused, since it could be either.
 - A move's times read from left to right, whatever script the name and the heading are in.
+- A title or a move's caption that may be too wide for the chart is set smaller, and never shortened.

@@ -39,10 +39,8 @@ fn lane(coverage: Coverage, move: Move, top: F64) -> Html {
   svg.add(plot.box("old", day, from, bar_top, bar_bottom))
   svg.add(arrow(plot.middle_x(day, from), plot.middle_x(day, move.to), bar_top - 1.0))
 
-  (name, heading) = (self_contained(shift.name), self_contained(pause.label))
-  label: Html = "<tspan class='name'>{name}</tspan>, {heading}: {pause.span} → {move.to}"
-  length = shift.name.char_count() + pause.label.char_count() + 30
-  svg.add(caption(label, 7.0 * F64(length), day, window, bar_bottom - 2.0))
+  details = ", {self_contained(pause.label)}: {pause.span} → {move.to}"
+  svg.add(caption(self_contained(shift.name), details, day, window, bar_bottom - 2.0))
   svg
 }
 
@@ -73,15 +71,17 @@ fn arrow(from: F64, to: F64, y: F64) -> Html {
 }
 
 // The caption goes beside the window if there's room, and otherwise at the top of the lane.
-fn caption(label: Html, width: F64, day: Span, window: Span, y: F64) -> Html {
+fn caption(name: Str, details: Str, day: Span, window: Span, baseline: F64) -> Html {
+  size = plot.fitting_size(name + details, 13.0)
+  width = size * plot.ems(name + details)
   (before, after) = (px(plot.x(day, window.start) - 10.0), px(plot.x(day, window.end) + 10.0))
-  if after + width <= right {
-    return "<text class='caption' x='{after}' y='{y}'>{label}</text>\n"
+  (class, x, y) = if after + width <= right {
+    ("caption", after, baseline)
+  } else if before - width >= left {
+    ("caption end", before, baseline)
+  } else {
+    ("caption", left, baseline - 29.0)
   }
 
-  if before - width >= left {
-    return "<text class='caption end' x='{before}' y='{y}'>{label}</text>\n"
-  }
-
-  "<text class='caption' x='{left}' y='{y - 29.0}'>{label}</text>\n"
+  "<text class='{class}' x='{x}' y='{y}' font-size='{size}'><tspan class='name'>{name}</tspan>{details}</text>\n"
 }

@@ -18,7 +18,7 @@ pub fn draw(title: Str, target: Target, outlook: Outlook) -> Text {
     <svg xmlns="http://www.w3.org/2000/svg" width="{width}" height="{height}" viewBox="0 0 {width} {height}">
     <title>{title}</title>
     {style}<rect class='paper' width='{width}' height='{height}'/>
-    <text class='title' x='{left}' y='44'>{title}</text>
+    <text class='title' x='{left}' y='44' font-size='{plot.fitting_size(title, 24.0)}'>{title}</text>
     <text class='summary' x='{left}' y='72'>{describe_shortages(coverage)}</text>
     <text class='note' x='{left}' y='94'>{describe_target(target)}</text>
     {calls_panel(coverage, 142.0, 202.0)}

@@ -1,5 +1,6 @@
 // The scales and axes that the chart's panels share.
 import markup
+import unicode
 import ./clock { Span }
 
 pub const width = 1200
@@ -22,6 +23,23 @@ pub fn Panel.y(self, value: F64) -> F64 {
 
 // A coordinate, to a hundredth of a pixel.
 pub fn px(value: F64) -> F64 { (value * 100.0).round() / 100.0 }
+
+// The width of some words in ems. The viewer chooses the font, so this errs on the wide side.
+pub fn ems(words: Str) -> F64 {
+  words.char_list().sum(char => match char {
+    ' ' | ',' | '.' | ':' | 'f' | 'i' | 'j' | 'l' | 't' => 0.34
+    'm' | 'w' | 'M' | 'W' => 1.0
+    'a'..='z' | '0'..='9' | '-' | '–' => 0.62
+    'A'..='Z' => 0.78
+    else => if unicode.char_width(char) == 0 and not char.is_space() { 0.0 } else { 1.0 }
+  })
+}
+
+// The `usual` font size, or a smaller one if the words wouldn't fit between the margins.
+pub fn fitting_size(words: Str, usual: F64) -> F64 {
+  if ems(words) * usual <= right - left { return usual }
+  ((right - left) / ems(words) * 100.0).floor() / 100.0
+}
 
 // The smallest of 1, 2, 5, 10, 20 and so on that covers `range` in `max_steps` steps.
 pub fn round_step(range: F64, max_steps: Int) -> F64 {

@@ -1,7 +1,7 @@
 <style>
 svg { font: 13px "Helvetica Neue", Arial, sans-serif; fill: #1f2933 }
 .paper { fill: #fff }
-.title { font-size: 24px; font-weight: bold }
+.title { font-weight: bold }
 .summary { font-size: 15px }
 .heading { font-weight: bold }
 .note { fill: #616e7c }
