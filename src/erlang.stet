@@ -29,6 +29,9 @@ pub fn offered_load(calls: F64, period: Duration, handling: HandlingTime) -> Loa
 pub fn agents_needed(load: Load, target: Target) -> Int {
   claim is_fewest_enough(result, load, target)
 
+  // The queue never grows without end. Unlike the claim above, this doesn't trust `meets_target`.
+  claim load == 0.0 or F64(result) - load > 0.0
+
   if load == 0.0 { return 0 }
 
   // Erlang B's recurrence avoids the powers and factorials of the textbook form, which overflow.
