@@ -1,9 +1,10 @@
 # Notes
 
 ## Open questions
-- **Does someone who works part of a quarter hour count in it?** The spec doesn't say. For now they don't: a break from 10:10 to 10:20 takes its agent out of both 10:00 and 10:15. So the chart may overstate a shortage, but can't hide one.
-- **Which night is a shift of 22:00-06:00, when the forecast covers the whole day?** For now it's the night that begins on that day. The people who are left from the night before are entered as 00:00-06:00. The same goes for any shift that could touch both ends of a forecast: on one from 06:00 to 06:00, a shift of 05:00-13:00 counts only in the last hour, and this morning's people are entered as 06:00-13:00.
+- **Does someone who works part of a quarter hour count in it?** The spec doesn't say. For now they don't: a break from 10:10 to 10:20 takes its agent out of both 10:00 and 10:15. So the chart may overstate a shortage, but can't hide one. Moves are judged by the same count, so a break may move into a short quarter that its agent works only part of. On a shift that ends at 09:29, a break of 09:00-09:14 may go to 09:15-09:29, which takes away 14 minutes of work that the chart never showed. The alternative is to judge moves minute by minute, which would suggest fewer.
+- **Which night is a shift of 22:00-06:00, when the forecast covers the whole day?** For now it's the night that begins on that day. The people who are left from the night before are entered as 00:00-06:00. The same goes for any shift that could touch both ends of a forecast: on one from 06:00 to 06:00, a shift of 05:00-13:00 counts only in the last hour, and this morning's people are entered as 06:00-13:00. It can also hide a shortage: on a forecast from 08:00 to 20:00, a shift of 21:00-09:00 is taken as last night's, and counts until 09:00 even if tonight's was meant. The alternatives are to put dates in the roster, or to refuse such shifts.
 - **Who sets a break's allowed window?** For now the roster does, for each break. A break without a window is never moved.
+- **What says that two rows are the same person?** For now their names do. O'Neil and O’Neil count as two people, as do the Turkish IŞIK and Işık, while two people with one name can't work at once. The alternative is a column of staff numbers.
 
 ## Rules that must always hold
 1. The need is the smallest whole number of agents that meets the target under Erlang C.
