@@ -93,3 +93,10 @@ test "a no-break space is a space, in headings, times and empty cells" {
   expect read(text.replace(" ", each("\u{a0}", "\u{202f}", "\u{3000}")), whole_day)
     == read(text, whole_day)
 }
+
+test "a quotation mark in the headings can't swallow the first shift" {
+  expect read("name,shift,\"break\n{each("", "Ana")}\",9:00-17:00\n", whole_day) fails Mistake {
+    line: 1,
+    ..,
+  }
+}
