@@ -31,7 +31,7 @@ pub fn read(text: Str) -> Sheet {
   var reader = csv.reader(text, separator)
   var rows = List<Row>()
   while (reader.next() catch e { fail Mistake { line: e.line, message: "{e.kind.message()}" } }) {
-    if reader.row.any(cell => holds_a_row(cell, separator)) {
+    if has_swallowed_a_row(reader.row, separator, is_headings: rows.is_empty()) {
       message = "a quotation mark in this row isn't closed until a later row"
       fail Mistake { line: reader.line, message }
     }
@@ -56,12 +56,20 @@ pub fn read(text: Str) -> Sheet {
 
 // Two stray quotation marks, such as ditto marks, make one cell of all that's between them. Every
 // row of our files has a time or a span between its separators, which a name or a note seldom has.
-fn holds_a_row(cell: Str, separator: csv.Separator) -> Bool {
-  cell.has('\n') and cell.lines().any(line => {
-    line.has(separator) and line.split(separator).any(piece => {
-      clock.parse_time(piece) is not none or clock.parse_span(piece) is not none
-    })
-  })
+fn has_swallowed_a_row(cells: [Text], separator: csv.Separator, is_headings: Bool) -> Bool {
+  tall = cells.filter(cell => cell.has('\n'))
+  if tall.is_empty() { return false }
+
+  // What follows the second mark would pass for more headings.
+  if is_headings and cells.any(cell => is_time_or_span(cell)) { return true }
+
+  tall.any(cell => cell.lines().any(line => {
+    line.has(separator) and line.split(separator).any(piece => is_time_or_span(piece))
+  }))
+}
+
+fn is_time_or_span(text: Str) -> Bool {
+  clock.parse_time(text) is not none or clock.parse_span(text) is not none
 }
 
 // The position of the column that has this heading.
@@ -102,6 +110,10 @@ test "a line break in a cell counts toward the lines after it" {
 test "a name, a note or a break may take several lines" {
   cell = each("Dev,\nJr", "sale at\n09:15\nso busy, maybe", "12:00-12:30\n(11:00-14:00)")
   expect read("a,b\n1,\"{cell}\"\n").rows == [Row { line: 2, cells: ["1", cell] }]
+}
+
+test "a heading may take several lines" {
+  expect read("name,\"lunch\n12:00-14:00\",tea\n").headings.size == 3
 }
 
 test "a broken file is refused" {
