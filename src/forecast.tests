@@ -80,3 +80,8 @@ test "a fraction that can't be thousands is read" {
   expect read("time;calls\n09:00;{cell}\n", usual).quarters[0].calls == calls
   expect read("time,calls\n09:00,1.200\n", usual).quarters[0].calls == 1.2
 }
+
+test "a quotation mark in the headings can't swallow the first quarter" {
+  expect mistake_in("time,calls,\"last year\n09:00\",50,9\n09:15,5,8\n")
+    == "1: a quotation mark in this row isn't closed until a later row"
+}
