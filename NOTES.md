@@ -28,7 +28,7 @@
 - A break is never moved outside the forecast's hours, where the need is unknown.
 - `--out` can't name one of the two input files.
 - In the panel of present minus needed, every shortage and surplus is at least two pixels high, however small it is on that scale.
-- A quoted cell may have several lines. But if one has a time between separators, as a row does, the cell is refused as a pair of stray quotation marks. So is a heading of several lines, if another heading is just a time or a span.
+- A quoted cell may have several lines. But if one has a time between separators, as a row does, the cell is refused as a pair of stray quotation marks. So is a heading of several lines, if another heading is just a time or a span, or if no row has as many cells as the headings, as a spreadsheet's would.
 - Cells may be separated by commas, semicolons, tabs or bars. A fraction has a point, and thousands aren't grouped. Between semicolons, a number such as 1.200 is refused, since it could be either.
 - A move's times read from left to right, whatever script the name and the heading are in.
 - A title or a move's caption that may be too wide for the chart is set smaller, and never shortened.

@@ -29,19 +29,19 @@ pub fn decode(bytes: [u8]) -> Text {
 pub fn read(text: Str) -> Sheet {
   separator = csv.guess_separator(text)
   var reader = csv.reader(text, separator)
-  var rows = List<Row>()
+  var rows = List<Row>(), has_tall_heading = false
   while (reader.next() catch e { fail Mistake { line: e.line, message: "{e.kind.message()}" } }) {
-    if has_swallowed_a_row(reader.row, separator, is_headings: rows.is_empty()) {
-      message = "a quotation mark in this row isn't closed until a later row"
-      fail Mistake { line: reader.line, message }
-    }
+    if reader.row.any(cell => holds_a_row(cell, separator)) { fail stray_quote(reader.line) }
 
+    if rows.is_empty() { has_tall_heading = reader.row.any(cell => cell.has('\n')) }
     cells: List<Text> = reader.row.map(cell => copy unicode.trim(cell))
     if cells.any(cell => not cell.is_empty()) { rows.push(Row { line: reader.line, cells }) }
   }
 
   if rows.is_empty() { fail Mistake { line: 1, message: "the file is empty" } }
   top = rows.remove(0)
+  if has_tall_heading and has_extra_headings(top, rows) { fail stray_quote(top.line) }
+
   headings = top.cells.map(heading => heading.lower_ascii())
   for edit row in rows {
     if row.cells.size > headings.size {
@@ -56,16 +56,19 @@ pub fn read(text: Str) -> Sheet {
 
 // Two stray quotation marks, such as ditto marks, make one cell of all that's between them. Every
 // row of our files has a time or a span between its separators, which a name or a note seldom has.
-fn has_swallowed_a_row(cells: [Text], separator: csv.Separator, is_headings: Bool) -> Bool {
-  tall = cells.filter(cell => cell.has('\n'))
-  if tall.is_empty() { return false }
-
-  // What follows the second mark would pass for more headings.
-  if is_headings and cells.any(cell => is_time_or_span(cell)) { return true }
-
-  tall.any(cell => cell.lines().any(line => {
+fn holds_a_row(cell: Str, separator: csv.Separator) -> Bool {
+  cell.has('\n') and cell.lines().any(line => {
     line.has(separator) and line.split(separator).any(piece => is_time_or_span(piece))
-  }))
+  })
+}
+
+// If the first mark is in a heading, the cells after the second pass for more headings.
+fn has_extra_headings(top: Row, rows: [Row]) -> Bool {
+  top.cells.any(cell => is_time_or_span(cell)) or rows.all(row => row.cells.size < top.cells.size)
+}
+
+fn stray_quote(line: Int) -> Mistake {
+  Mistake { line, message: "a quotation mark in this row isn't closed until a later row" }
 }
 
 fn is_time_or_span(text: Str) -> Bool {
@@ -113,7 +116,7 @@ test "a name, a note or a break may take several lines" {
 }
 
 test "a heading may take several lines" {
-  expect read("name,\"lunch\n12:00-14:00\",tea\n").headings.size == 3
+  expect read("name,\"lunch\n12:00-14:00\",tea\nAna,,\n").headings.size == 3
 }
 
 test "a broken file is refused" {
