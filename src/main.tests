@@ -380,3 +380,24 @@ test "a name that isn't UTF-8 is reported with its line" with scenarios {
       == refusal(1, "old.csv:3: this line isn't UTF-8, so save the file as CSV UTF-8")
   })
 }
+
+// Saves the chart of these rows. At this target, 0, 0.5, 1 and 3 calls need 0, 1, 2 and 3 agents.
+fn with_chart(calls: Str, shifts: [Str], check: fn(Str)) {
+  with_tool(() => {
+    write_file("calls.csv", "time,calls\n{calls}\n")
+    write_file("roster.csv", "name,shift,break\n{shifts.join("\n")}\n")
+    options = "--handling 270s --target 80 --within 20s --out day.svg"
+    expect run_command("calls.csv roster.csv {options}") == CommandResult {}
+    check(read_file("day.svg") else panic("the chart was saved"))
+  })
+}
+
+test "a break isn't moved into minutes that have nobody to spare" with scenarios {
+  shifts = ["Ana,08:00-16:00,10:10-10:25 (09:30-11:00)", "Ben,08:00-16:00,"]
+  with_chart("10:00,1\n10:15,1", shifts, svg => { expect picture.lanes(svg).is_empty() })
+}
+
+test "a break isn't moved into the short minutes at the end of a shift" with scenarios {
+  shifts = ["Ana,09:00-09:29,09:00-09:14 (09:00-09:29)"]
+  with_chart("09:00,1\n09:15,1", shifts, svg => { expect picture.lanes(svg).is_empty() })
+}
