@@ -319,7 +319,7 @@ test "the words give the shortage before and after the moves" (seed: u64) with s
 
     expect svg.contains(">No break moves are suggested<") == best.is_empty()
     if not best.is_empty() {
-      expect after.sum() <= before.sum() - best.size
+      expect day.minute_shortages(best).sum() <= day.minute_shortages([]).sum() - best.size
       expect between(svg, "the shortage falls from ", ".<")
         == "{agent_hours(before)} to {agent_hours(after)}"
     }

@@ -31,11 +31,34 @@ pub fn present(shifts: [Shift], start: Int) -> Int {
   count
 }
 
-// The agents who are present in each quarter after these moves.
-pub fn Day.headcounts(self, taken: [Move]) -> List<Int> {
+// The agents who are on shift and on no break in this minute.
+pub fn on_duty(shifts: [Shift], minute: Int) -> Int {
+  shifts.count(shift => {
+    is_resting = shift.breaks.any(pause => pause.span.start <= minute < pause.span.end)
+    shift.span.start <= minute < shift.span.end and not is_resting
+  })
+}
+
+fn Day.shifts_after(self, taken: [Move]) -> List<Shift> {
   var shifts = copy @shifts
   for move in taken { shifts[move.shift].breaks[move.pause].span = move.to }
+  shifts
+}
+
+// The agents who are present in each quarter after these moves.
+pub fn Day.headcounts(self, taken: [Move]) -> List<Int> {
+  shifts = @shifts_after(taken)
   List.filled_by(@needs.size, at => present(shifts, @start + 15 * at))
+}
+
+// The agents on duty minus those needed, in each minute after these moves.
+fn Day.minute_gaps(self, taken: [Move]) -> List<Int> {
+  shifts = @shifts_after(taken)
+  List.filled_by(15 * @needs.size, at => on_duty(shifts, @start + at) - @needs[at / 15])
+}
+
+pub fn Day.minute_shortages(self, taken: [Move]) -> List<Int> {
+  @minute_gaps(taken).map(gap => max(-gap, 0))
 }
 
 pub fn Day.shortages(self, taken: [Move]) -> List<Int> {
@@ -64,7 +87,7 @@ pub fn Day.legal_moves(self) -> List<Move> {
   legal
 }
 
-// A move, with the positions of the quarters that gain and lose its agent.
+// A move, with the positions of the minutes that gain and lose its agent.
 data Effect { move: Move, distance: Int, gains: List<Int>, losses: List<Int> }
 
 fn Day.effect(self, move: Move) -> Effect {
@@ -74,11 +97,10 @@ fn Day.effect(self, move: Move) -> Effect {
   moved.breaks[move.pause].span = move.to
 
   var effect = Effect { move, distance: (move.to.start - from.start).abs(), gains: [], losses: [] }
-  for at in 0..@needs.size {
-    start = @start + 15 * at
-    if [from, move.to].all(span => span.end <= start or span.start >= start + 15) { continue }
-
-    change = present([moved], start) - present([shift], start)
+  (start, end) = (min(from.start, move.to.start), max(from.end, move.to.end))
+  for minute in max(start, @start)..min(end, @end()) {
+    at = minute - @start
+    change = on_duty([moved], minute) - on_duty([shift], minute)
     if change > 0 { effect.gains.push(at) }
     if change < 0 { effect.losses.push(at) }
   }
@@ -89,11 +111,10 @@ fn Day.effect(self, move: Move) -> Effect {
 // The moves to suggest, found by trying every one at each turn.
 pub fn Day.best_moves(self, limit: Int) -> List<Move> {
   effects = @legal_moves().map(move => @effect(move))
-  var chosen = List<Move>(), spare = @headcounts([])
-  for at, need in @needs { spare[at] -= need }
+  var chosen = List<Move>(), spare = @minute_gaps([])
 
   while chosen.size < limit {
-    shortages = @shortages(chosen)
+    shortages = @minute_shortages(chosen)
     options = effects.filter(effect => {
       effect.gains.any(at => shortages[at] > 0)
         and effect.losses.all(at => spare[at] > 0)
@@ -104,7 +125,7 @@ pub fn Day.best_moves(self, limit: Int) -> List<Move> {
     ranked = options.sorted_by(effect => (-effect.gains.sum(at => shortages[at]), effect.distance))
     winner = ranked.first() else break
     chosen.push(winner.move)
-    for quarter in winner.losses { spare[quarter] -= 1 }
+    for at in winner.losses { spare[at] -= 1 }
   }
 
   chosen

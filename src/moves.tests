@@ -1,5 +1,6 @@
 import random
 import ./model
+import ./sample { time_between }
 
 // Each row is a shift and its breaks, and the agents are called A, B, C and so on.
 fn suggested(needs: [Size], rows: [Str], limit: Size = 5) -> List<Text> {
@@ -61,20 +62,24 @@ test "a move doesn't use an agent that another move frees" {
   expect suggested([2, 1, 2, 0, 0], rows) == ["A 09:45–10:15"]
 }
 
-// A random two-hour day. Its times are multiples of five minutes, its shifts may stick out at
+// A random two-hour day. Its times are multiples of `grain` minutes, its shifts may stick out at
 // either end, and its needs are near the numbers present, so that moves often compete.
-fn random_day(seed: u64) -> model.Day {
+fn random_day(seed: u64, grain: Int) -> model.Day {
   var rng = random.new(seed), shifts = List<Shift>()
   for _ in 0..2 + rng.below(5) {
-    span = Span { start: 510 + 5 * rng.below(9), end: 650 + 5 * rng.below(9) }
+    span = Span {
+      start: time_between(edit rng, 510, 555, grain),
+      end: time_between(edit rng, 645, 690, grain),
+    }
+
     var breaks = List<Break>()
     for _ in 0..rng.below(4) {
-      length = 5 + 5 * rng.below(6)
-      start = span.start + 5 * rng.below((span.length() - length) / 5 + 1)
+      length = time_between(edit rng, grain, 30, grain)
+      start = time_between(edit rng, span.start, span.end - length, grain)
       pause = Span { start, end: start + length }
       window = Span {
-        start: max(start - 5 * rng.below(16), span.start),
-        end: min(pause.end + 5 * rng.below(16), span.end),
+        start: max(time_between(edit rng, start - 75, start, grain), span.start),
+        end: min(time_between(edit rng, pause.end, pause.end + 75, grain), span.end),
       }
 
       if breaks.all(other => not other.span.overlaps(pause)) {
@@ -96,7 +101,7 @@ fn suggest_for(day: model.Day, limit: Size) -> List<Move> {
   suggest(Coverage(day.shifts, forecast.with_needs(day.needs.map(need => Size(need)))), limit)
 }
 
-// The depths of the shortages that are eased, added up. It's none if any quarter gets worse.
+// The depths of the shortages that are eased, added up. It's none if any minute gets worse.
 fn model_relief(before: [Int], after: [Int]) -> Int? {
   var relief = 0
   for at, shortage in before {
@@ -108,13 +113,10 @@ fn model_relief(before: [Int], after: [Int]) -> Int? {
 }
 
 test "the moves are legal, each helps, and any choice of them is safe" (seed: u64) {
-  day = random_day(seed)
+  day = random_day(seed, each(1, 5))
   moves = suggest_for(day, 6)
   options = day.legal_moves()
-  for at, move in moves {
-    expect options.has(move)
-    expect day.shortages(moves[..at + 1]).sum() < day.shortages(moves[..at]).sum()
-  }
+  expect moves.all(move => options.has(move))
 
   for choice in 0..1 << moves.size {
     var taken = List<Move>()
@@ -122,23 +124,28 @@ test "the moves are legal, each helps, and any choice of them is safe" (seed: u6
       if (choice >> at) % 2 == 1 { taken.push(move) }
     }
 
-    expect model_relief(day.shortages([]), day.shortages(taken)) is not none
+    left = day.minute_shortages(taken)
+    expect model_relief(day.minute_shortages([]), left) is not none
+    if not taken.is_empty() {
+      expect left.sum() < day.minute_shortages(taken[..taken.size - 1]).sum()
+    }
   }
 }
 
 test "the first move is the best that there is" (seed: u64) {
-  day = random_day(seed)
-  before = day.shortages([])
-  reliefs = day.legal_moves().filter_map(move => model_relief(before, day.shortages([move])))
-  expect model_relief(before, day.shortages(suggest_for(day, 1))) == (reliefs.max() else 0)
+  day = random_day(seed, each(1, 5))
+  before = day.minute_shortages([])
+  reliefs = day.legal_moves().filter_map(move => model_relief(before, day.minute_shortages([move])))
+  expect model_relief(before, day.minute_shortages(suggest_for(day, 1))) == (reliefs.max() else 0)
 }
 
 test "every move is the model's, and they stop where the model's do" (seed: u64) {
-  day = random_day(seed)
+  day = random_day(seed, each(1, 5))
   expect suggest_for(day, 6) == day.best_moves(6)
 }
 
 test "the random days often have several moves" {
-  expect List.filled_by(200, seed => suggest_for(random_day(u64(seed)), 6).size).count(n => n >= 2)
-    >= 20
+  grain = each(1, 5)
+  counts = List.filled_by(200, seed => suggest_for(random_day(u64(seed), grain), 6).size)
+  expect counts.count(n => n >= 2) >= 20
 }

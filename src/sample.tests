@@ -53,7 +53,7 @@ pub fn day(edit rng: Rng) -> Day {
 fn is_apart(a: Span, b: Span) -> Bool { a.end <= b.start or b.end <= a.start }
 
 // A time from `low` to `high`, which is a whole number of `grain` minutes from `low`.
-fn time_between(edit rng: Rng, low: Int, high: Int, grain: Int) -> Int {
+pub fn time_between(edit rng: Rng, low: Int, high: Int, grain: Int) -> Int {
   low + grain * rng.below((high - low) / grain + 1)
 }
 
