@@ -13,6 +13,8 @@ pub Span is Shown {
 
 pub fn Span.length(self) -> Int { @end - @start }
 
+pub fn Span.has(self, minute: Int) -> Bool { @start <= minute < @end }
+
 pub fn Span.overlaps(self, other: Span) -> Bool { @start < other.end and other.start < @end }
 
 pub fn Span.contains(self, other: Span) -> Bool { @start <= other.start and other.end <= @end }

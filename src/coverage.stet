@@ -1,7 +1,13 @@
 // Sets the agents who are present against those who are needed.
 import ./clock { Span }
-import ./forecast { Forecast }
+import ./forecast { Forecast, quarter_minutes }
 import ./roster { Shift }
+
+pub data Minute { time: Int, need: Size, on_duty: Size }
+
+pub fn Minute.shortage(self) -> Int { max(@need - @on_duty, 0) }
+
+pub fn Minute.surplus(self) -> Int { max(@on_duty - @need, 0) }
 
 pub data Quarter { span: Span, calls: F64, need: Size, present: Size }
 
@@ -25,6 +31,12 @@ pub fn is_present(shift: Shift, quarter: Span) -> Bool {
   shift.span.contains(quarter) and not shift.breaks.any(pause => pause.span.overlaps(quarter))
 }
 
+pub fn is_on_duty(shift: Shift, minute: Int) -> Bool {
+  claim result == takes_calls(shift, minute)
+
+  shift.span.has(minute) and not shift.breaks.any(pause => pause.span.has(minute))
+}
+
 spec fn takes_calls(shift: Shift, minute: Int) -> Bool {
   shift.span.start <= minute < shift.span.end
     and not any pause in shift.breaks { pause.span.start <= minute < pause.span.end }
@@ -34,11 +46,18 @@ pub type Coverage {
   pub readonly day: Span,
   pub readonly shifts: List<Shift>,
   pub readonly quarters: List<Quarter>,
+  pub readonly minutes: List<Minute>,
 }
   claim @day.end == @day.start + 15 * @quarters.size
   claim every at, quarter in @quarters { forecast.is_quarter_of(@day.start, at, quarter.span) }
   claim every quarter in @quarters {
     quarter.present == @shifts.count(shift => is_present(shift, quarter.span))
+  }
+  claim @minutes.size == 15 * @quarters.size
+  claim every at, minute in @minutes { minute.time == @day.start + at }
+  claim every at, minute in @minutes { minute.need == @quarters[at / 15].need }
+  claim every minute in @minutes {
+    minute.on_duty == @shifts.count(shift => is_on_duty(shift, minute.time))
   }
 
 pub fn Coverage.new(take shifts: List<Shift>, expected: Forecast) -> Coverage {
@@ -50,6 +69,13 @@ pub fn Coverage.new(take shifts: List<Shift>, expected: Forecast) -> Coverage {
       and result.quarters[at].need == demand.need
   }
 
+  day = expected.day
+  minutes = List.filled_by(day.length(), at => Minute {
+    time: day.start + at,
+    need: expected.quarters[at / quarter_minutes].need,
+    on_duty: shifts.count(shift => is_on_duty(shift, day.start + at)),
+  })
+
   quarters = expected.quarters.map(demand => Quarter {
     span: demand.span,
     calls: demand.calls,
@@ -57,5 +83,5 @@ pub fn Coverage.new(take shifts: List<Shift>, expected: Forecast) -> Coverage {
     present: shifts.count(shift => is_present(shift, demand.span)),
   })
 
-  Coverage { day: expected.day, shifts, quarters }
+  Coverage { day, shifts, quarters, minutes }
 }

@@ -27,3 +27,12 @@ test "a quarter is short, has agents to spare, or neither" {
   quarter = Quarter { span: Span { start: 0, end: 15 }, calls: 5.0, need: 3, present }
   expect quarter.shortage() == shortage and quarter.surplus() == surplus
 }
+
+test "each minute has its quarter's need, and the agents on shift and on no break" {
+  expected = forecast.with_needs([1, 3])
+  shifts = roster.read("name,shift,break\nAna,8:00-9:17,9:14-9:16\nBo,9:13-12:00", expected.day)
+  minutes = Coverage(shifts, expected).minutes[12..18]
+  expect minutes.map(minute => Int(minute.on_duty)) == [1, 2, 1, 1, 2, 1]
+  expect minutes.map(minute => minute.shortage()) == [0, 0, 0, 2, 1, 2]
+  expect minutes.map(minute => minute.surplus()) == [0, 1, 0, 0, 0, 0]
+}

@@ -1,12 +1,12 @@
 // Suggests moving breaks out of shortages.
 //
 // A shift lead may take some suggestions and leave others. So a move may only use agents who are
-// spare before any move is made, and no two moves use the same spare agent or change the same
-// shift.
+// spare before any move is made, and no two moves use the same spare agent in the same minute, or
+// change the same shift.
 part moves_proofs, moves_ranking
 
 import ./clock { Span }
-import ./coverage { Coverage, Quarter, is_present }
+import ./coverage { Coverage, Minute, is_on_duty }
 import ./forecast
 import ./roster { Break, Shift }
 
@@ -14,6 +14,9 @@ import ./roster { Break, Shift }
 pub data Move { shift: Size, pause: Size, to: Span }
 
 data Candidate { move: Move, relief: Int, distance: Int } where relief > 0
+
+// The agents that a minute still lacks, or still has to spare, after some moves.
+data Balance { time: Int, lacking: Int, spare: Int }
 
 // Returns up to `limit` moves, the most helpful first.
 pub fn suggest(coverage: Coverage, limit: Size) -> List<Move> {
@@ -55,6 +58,7 @@ fn best_move(coverage: Coverage, earlier: [Move]) -> Move? {
     has_no_option(coverage, earlier)
   }
 
+  balances = balances_after(coverage, earlier)
   var best: Candidate? = none
   for shift_at, shift in coverage.shifts {
     if earlier.any(move => move.shift == shift_at) { continue }
@@ -63,7 +67,9 @@ fn best_move(coverage: Coverage, earlier: [Move]) -> Move? {
       // A later break has to beat `best` outright, so a tie stays with the first in the roster.
       invariant is_best_before_break(coverage, earlier, best, shift_at, pause_at)
 
-      if better_move(coverage, earlier, shift_at, pause_at, best) is some(better) { best = better }
+      if better_move(coverage, earlier, balances, shift_at, pause_at, best) is some(better) {
+        best = better
+      }
     }
   }
 
@@ -74,26 +80,29 @@ fn best_move(coverage: Coverage, earlier: [Move]) -> Move? {
 fn better_move(
   coverage: Coverage,
   earlier: [Move],
+  balances: [Balance],
   shift_at: Size,
   pause_at: Size,
   rival: Candidate?,
 ) -> Candidate? {
   require every other in earlier { other.shift != shift_at }
+  proved require is_left_after(coverage, earlier, balances)
   proved require is_best_before_break(coverage, earlier, rival, shift_at, pause_at)
 
   claim is_best_before_break(coverage, earlier, result else rival, shift_at, pause_at + 1)
 
   pause = coverage.shifts[shift_at].breaks[pause_at]
+  rostered = during(balances, coverage.day, pause.span)
 
-  // No move of this break can do more than to free every quarter that it touches.
-  most = coverage.quarters.sum(quarter => {
-    if pause.span.overlaps(quarter.span) { shortage_left(coverage, earlier, quarter) } else { 0 }
-  })
+  // No move of this break can do more than to free every minute of it.
+  most = rostered.sum(minute => minute.lacking)
 
   prove every other: Move {
     if other.shift == shift_at and other.pause == pause_at {
       relief_of(coverage, earlier, other) <= most
     }
+  } by {
+    relief_comes_from_the_rostered_break(coverage, earlier, balances, other)
   }
 
   if not beats(most, 0, rival) { return none }
@@ -112,12 +121,13 @@ fn better_move(
     next_start += 1
     if not beats(most, distance, best else rival) or not is_allowed(coverage, move) { continue }
 
-    if overdrawn_quarter(coverage, earlier, move) is some(blocked) {
-      next_start = blocked.end  // Every start before this would touch it too.
+    if last_overdrawn(coverage, balances, move) is some(blocked) {
+      next_start = blocked + 1  // Every start before this would take that minute too.
       continue
     }
 
-    relief = relief_from(coverage, earlier, move)
+    proof relief_comes_from_the_rostered_break(coverage, earlier, balances, move)
+    relief = relief_from(coverage.shifts, rostered, move)
     if beats(relief, distance, best else rival) { best = Candidate { move, relief, distance } }
   }
 
@@ -146,55 +156,61 @@ fn other_break_overlaps(shift: Shift, pause: Size, span: Span) -> Bool {
   false
 }
 
-// A quarter that the move would take an agent from, though the `earlier` moves leave none to spare.
-fn overdrawn_quarter(coverage: Coverage, earlier: [Move], move: Move) -> Span? {
-  shifts = coverage.shifts
-  overdrawn = coverage.quarters.first_where(quarter => {
-    takes_agent(shifts, move, quarter.span)
-      and earlier.count(other => takes_agent(shifts, other, quarter.span)) >= quarter.surplus()
-  })
+// Each minute of the day, as the `earlier` moves leave it.
+fn balances_after(coverage: Coverage, earlier: [Move]) -> List<Balance> {
+  claim is_left_after(coverage, earlier, result)
 
-  overdrawn?.span
-}
-
-// Each quarter that gains an agent counts for as many as it lacks, so deep shortages come first.
-fn relief_from(coverage: Coverage, earlier: [Move], move: Move) -> Int {
-  claim result == relief_of(coverage, earlier, move)
-  claim if result > 0 { eases_a_shortage(coverage, move) }
-
-  coverage.quarters.sum(quarter => {
-    if gives_agent(coverage.shifts, move, quarter.span) {
-      shortage_left(coverage, earlier, quarter)
-    } else {
-      0
+  coverage.minutes.map(minute => {
+    gained = earlier.count(move => gives_agent(coverage.shifts, move, minute.time))
+    taken = earlier.count(move => takes_agent(coverage.shifts, move, minute.time))
+    Balance {
+      time: minute.time,
+      lacking: max(minute.shortage() - gained, 0),
+      spare: minute.surplus() - taken,
     }
   })
 }
 
-fn shortage_left(coverage: Coverage, earlier: [Move], quarter: Quarter) -> Int {
-  claim result == still_lacking(coverage, earlier, quarter)
-
-  gained = earlier.count(move => gives_agent(coverage.shifts, move, quarter.span))
-  max(quarter.shortage() - gained, 0)
+// The balances of the day's minutes that are in `span`, which may stick out of the day.
+fn during(balances: [Balance], day: Span, span: Span) -> [Balance] {
+  start = span.start.clamp(day.start, day.end)
+  end = span.end.clamp(day.start, day.end)
+  balances[start - day.start..end - day.start]
 }
 
-fn takes_agent(shifts: [Shift], move: Move, quarter: Span) -> Bool {
+// The last minute that the move would take an agent from, though it has none left to spare.
+fn last_overdrawn(coverage: Coverage, balances: [Balance], move: Move) -> Int? {
+  overdrawn = during(balances, coverage.day, move.to).last_where(minute => {
+    minute.spare <= 0 and takes_agent(coverage.shifts, move, minute.time)
+  })
+
+  overdrawn?.time
+}
+
+// Each minute that gains an agent counts for as many as it lacks, so deep shortages come first.
+fn relief_from(shifts: [Shift], rostered: [Balance], move: Move) -> Int {
+  claim result == relief_in(shifts, rostered, move)
+
+  rostered.sum(minute => if gives_agent(shifts, move, minute.time) { minute.lacking } else { 0 })
+}
+
+fn takes_agent(shifts: [Shift], move: Move, minute: Int) -> Bool {
   claim if move.shift < shifts.size and move.pause < shifts[move.shift].breaks.size {
     result
-      == (is_present(shifts[move.shift], quarter)
-        and not is_present(applied(shifts, [move])[move.shift], quarter))
+      == (is_on_duty(shifts[move.shift], minute)
+        and not is_on_duty(applied(shifts, [move])[move.shift], minute))
   }
 
-  move.to.overlaps(quarter) and shifts.get(move.shift) is some(shift) and is_present(shift, quarter)
+  move.to.has(minute) and shifts.get(move.shift) is some(shift) and is_on_duty(shift, minute)
 }
 
-fn gives_agent(shifts: [Shift], move: Move, quarter: Span) -> Bool {
-  claim result == brings_back(shifts, move, quarter)
+fn gives_agent(shifts: [Shift], move: Move, minute: Int) -> Bool {
+  claim result == brings_back(shifts, move, minute)
 
   shift = shifts.get(move.shift) else return false
   pause = shift.breaks.get(move.pause) else return false
-  pause.span.overlaps(quarter)
-    and not move.to.overlaps(quarter)
-    and shift.span.contains(quarter)
-    and not other_break_overlaps(shift, move.pause, quarter)
+  pause.span.has(minute)
+    and not move.to.has(minute)
+    and shift.span.has(minute)
+    and not other_break_overlaps(shift, move.pause, Span { start: minute, end: minute + 1 })
 }

@@ -32,8 +32,19 @@ test "a break stays in its window, in the forecast and clear of other breaks" {
   expect suggested([1, 0, 0, 0], ["{free},9:15-9:45"]) == ["A 09:45–10:00"]
 }
 
-test "a break that straddles two quarters can be tucked into one" {
-  expect suggested([1, 1], ["9:00-9:30,9:12-9:22 (9:00-9:30)"]) == ["A 09:15–09:25"]
+test "a break that straddles two quarters can be tucked into one that can spare its agent" {
+  row = "9:00-9:30,9:12-9:22 (9:00-9:30)"
+  expect suggested([1, 0], [row]) == ["A 09:15–09:25"]
+  expect suggested([1, 1], [row]).is_empty()
+}
+
+test "the minutes that a break keeps need no spare agent, and one minute of relief counts" {
+  expect suggested([1], ["9:00-9:15,9:00-9:14 (9:00-9:15)", "9:14-9:15"]) == ["A 09:01–09:15"]
+}
+
+test "two moves may use the same spare agent in different minutes of a quarter" {
+  row = "9:00-9:30,9:00-9:07 (9:00-9:30)"
+  expect suggested([3, 2], [row, row, row]) == ["A 09:15–09:22", "B 09:22–09:29"]
 }
 
 test "two moves don't use the same spare agent" {

@@ -20,16 +20,16 @@ pub spec fn is_legal(coverage: Coverage, move: Move) -> Bool {
 }
 
 pub spec fn eases_a_shortage(coverage: Coverage, move: Move) -> Bool {
-  any quarter in coverage.quarters {
-    quarter.present < quarter.need and brings_back(coverage.shifts, move, quarter.span)
+  any minute in coverage.minutes {
+    minute.on_duty < minute.need and brings_back(coverage.shifts, move, minute.time)
   }
 }
 
-// The move's agent is away in this quarter, and would be present after it.
-spec fn brings_back(shifts: [Shift], move: Move, quarter: Span) -> Bool {
+// The move's agent is away in this minute, and would be on duty after it.
+spec fn brings_back(shifts: [Shift], move: Move, minute: Int) -> Bool {
   move.shift < shifts.size
-    and not is_present(shifts[move.shift], quarter)
-    and is_present(applied(shifts, [move])[move.shift], quarter)
+    and not is_on_duty(shifts[move.shift], minute)
+    and is_on_duty(applied(shifts, [move])[move.shift], minute)
 }
 
 pub spec fn has_one_move_per_shift(moves: [Move]) -> Bool {
@@ -39,34 +39,34 @@ pub spec fn has_one_move_per_shift(moves: [Move]) -> Bool {
 }
 
 pub spec fn uses_only_spare_agents(coverage: Coverage, moves: [Move]) -> Bool {
-  every quarter in coverage.quarters {
-    agents_taken(coverage.shifts, moves, quarter.span) <= max(quarter.present - quarter.need, 0)
+  every minute in coverage.minutes {
+    agents_taken(coverage.shifts, moves, minute.time) <= max(minute.on_duty - minute.need, 0)
   }
 }
 
-// Whichever shifts' suggestions are declined, a quarter that had enough agents still does, and one
+// Whichever shifts' suggestions are declined, a minute that had enough agents still does, and one
 // that was short has no fewer.
 pub proof fn no_choice_creates_or_deepens_a_shortage(
   coverage: Coverage,
   limit: Size,
   declined: Set<Int>,
-  quarter: Quarter,
+  minute: Minute,
 ) {
-  require coverage.quarters.has(quarter)
+  require coverage.minutes.has(minute)
   claim headcount(
     applied(coverage.shifts, suggest(coverage, limit).filter(move => not declined.has(move.shift))),
-    quarter.span,
-  ) >= min(quarter.present, quarter.need)
+    minute.time,
+  ) >= min(minute.on_duty, minute.need)
 
   suggested = suggest(coverage, limit)
   taken = suggested.filter(move => not declined.has(move.shift))
   shifts = coverage.shifts
 
   // Declining a move never takes more agents, and all the moves together take only spare ones.
-  prove agents_taken(shifts, taken, quarter.span) <= agents_taken(shifts, suggested, quarter.span)
-  only_taken_agents_leave(shifts, taken, quarter.span)
-  prove staying(shifts, applied(shifts, taken), quarter.span)
-    <= headcount(applied(shifts, taken), quarter.span)
+  prove agents_taken(shifts, taken, minute.time) <= agents_taken(shifts, suggested, minute.time)
+  only_taken_agents_leave(shifts, taken, minute.time)
+  prove staying(shifts, applied(shifts, taken), minute.time)
+    <= headcount(applied(shifts, taken), minute.time)
 }
 
 // No break is sent to a minute whose need is unknown.
@@ -85,22 +85,22 @@ pub proof fn breaks_move_only_into_forecast_quarters(
   prove holder.span.start <= minute < holder.span.end
 }
 
-// Each move costs a quarter at most the one agent that it takes.
-proof fn only_taken_agents_leave(shifts: [Shift], moves: [Move], quarter: Span) {
-  claim staying(shifts, applied(shifts, moves), quarter)
-    >= headcount(shifts, quarter) - agents_taken(shifts, moves, quarter)
+// Each move costs a minute at most the one agent that it takes.
+proof fn only_taken_agents_leave(shifts: [Shift], moves: [Move], minute: Int) {
+  claim staying(shifts, applied(shifts, moves), minute)
+    >= headcount(shifts, minute) - agents_taken(shifts, moves, minute)
 
   last = moves.last() else return
   earlier = moves[..moves.size - 1]
-  only_taken_agents_leave(shifts, earlier, quarter)
+  only_taken_agents_leave(shifts, earlier, minute)
   if last.shift >= shifts.size { return }
   before = applied(shifts, earlier)
   after = applied(shifts, moves)
   count_differs_at(
     range_list(0, shifts.size),
     last.shift,
-    at => stays(shifts, before, at, quarter),
-    at => stays(shifts, after, at, quarter),
+    at => stays(shifts, before, at, minute),
+    at => stays(shifts, after, at, minute),
   )
 }
 
@@ -108,9 +108,9 @@ spec fn can_follow(coverage: Coverage, earlier: [Move], move: Move) -> Bool {
   is_legal(coverage, move)
     and eases_a_shortage(coverage, move)
     and (every other in earlier { other.shift != move.shift })
-    and every quarter in coverage.quarters {
-      if takes_agent(coverage.shifts, move, quarter.span) {
-        agents_taken(coverage.shifts, earlier, quarter.span) < quarter.present - quarter.need
+    and every minute in coverage.minutes {
+      if takes_agent(coverage.shifts, move, minute.time) {
+        agents_taken(coverage.shifts, earlier, minute.time) < minute.on_duty - minute.need
       }
     }
 }
@@ -126,21 +126,21 @@ pub spec fn applied(shifts: [Shift], moves: [Move]) -> [Shift] {
   before.with_item_at(last.shift, Shift { ..shift, breaks })
 }
 
-spec fn headcount(shifts: [Shift], quarter: Span) -> Int {
-  shifts.count(shift => is_present(shift, quarter))
+spec fn headcount(shifts: [Shift], minute: Int) -> Int {
+  shifts.count(shift => is_on_duty(shift, minute))
 }
 
-spec fn agents_taken(shifts: [Shift], moves: [Move], quarter: Span) -> Int {
-  moves.count(move => takes_agent(shifts, move, quarter))
+spec fn agents_taken(shifts: [Shift], moves: [Move], minute: Int) -> Int {
+  moves.count(move => takes_agent(shifts, move, minute))
 }
 
-// The agents who are present in both rosters.
-spec fn staying(before: [Shift], after: [Shift], quarter: Span) -> Int {
-  range_list(0, before.size).count(at => stays(before, after, at, quarter))
+// The agents who are on duty in both rosters.
+spec fn staying(before: [Shift], after: [Shift], minute: Int) -> Int {
+  range_list(0, before.size).count(at => stays(before, after, at, minute))
 }
 
-spec fn stays(before: [Shift], after: [Shift], at: Int, quarter: Span) -> Bool {
+spec fn stays(before: [Shift], after: [Shift], at: Int, minute: Int) -> Bool {
   0 <= at < min(before.size, after.size)
-    and is_present(before[at], quarter)
-    and is_present(after[at], quarter)
+    and is_on_duty(before[at], minute)
+    and is_on_duty(after[at], minute)
 }

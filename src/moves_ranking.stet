@@ -29,18 +29,60 @@ spec fn ranks_above(coverage: Coverage, earlier: [Move], a: Move, b: Move) -> Bo
 
 // The depths of the shortages that the move eases, added up.
 spec fn relief_of(coverage: Coverage, earlier: [Move], move: Move) -> Int {
-  coverage.quarters.sum(quarter => {
-    if brings_back(coverage.shifts, move, quarter.span) {
-      still_lacking(coverage, earlier, quarter)
+  coverage.minutes.sum(minute => {
+    if brings_back(coverage.shifts, move, minute.time) {
+      still_lacking(coverage, earlier, minute)
     } else {
       0
     }
   })
 }
 
-spec fn still_lacking(coverage: Coverage, earlier: [Move], quarter: Quarter) -> Int {
-  returned = earlier.count(move => brings_back(coverage.shifts, move, quarter.span))
-  max(quarter.need - quarter.present - returned, 0)
+spec fn still_lacking(coverage: Coverage, earlier: [Move], minute: Minute) -> Int {
+  returned = earlier.count(move => brings_back(coverage.shifts, move, minute.time))
+  max(minute.need - minute.on_duty - returned, 0)
+}
+
+// The balances that the search works from are the true ones after the `earlier` moves.
+spec fn is_left_after(coverage: Coverage, earlier: [Move], balances: [Balance]) -> Bool {
+  balances.size == coverage.minutes.size and every at, balance in balances {
+    minute = coverage.minutes[at]
+    balance.time == minute.time
+      and balance.lacking == still_lacking(coverage, earlier, minute)
+      and balance.spare
+        == max(minute.on_duty - minute.need, 0)
+          - agents_taken(coverage.shifts, earlier, minute.time)
+  }
+}
+
+spec fn relief_in(shifts: [Shift], balances: [Balance], move: Move) -> Int {
+  balances.sum(minute => if brings_back(shifts, move, minute.time) { minute.lacking } else { 0 })
+}
+
+// An agent comes back only in the minutes of the break that's moved, so no others need adding up.
+proof fn relief_comes_from_the_rostered_break(
+  coverage: Coverage,
+  earlier: [Move],
+  balances: [Balance],
+  move: Move,
+) {
+  require is_left_after(coverage, earlier, balances)
+  require move.shift < coverage.shifts.size and move.pause < coverage.shifts[move.shift].breaks.size
+
+  spec span = coverage.shifts[move.shift].breaks[move.pause].span
+  spec rostered = during(balances, coverage.day, span)
+
+  claim relief_of(coverage, earlier, move) == relief_in(coverage.shifts, rostered, move)
+  claim relief_of(coverage, earlier, move) <= rostered.sum(minute => minute.lacking)
+  claim if relief_of(coverage, earlier, move) > 0 { eases_a_shortage(coverage, move) }
+
+  (day, shifts) = (coverage.day, coverage.shifts)
+  start = span.start.clamp(day.start, day.end) - day.start
+  end = span.end.clamp(day.start, day.end) - day.start
+  prove relief_of(coverage, earlier, move) == relief_in(shifts, balances, move)
+  prove relief_in(shifts, balances[..start], move) == 0
+  prove relief_in(shifts, balances[end..], move) == 0
+  prove balances == balances[..start] + rostered + balances[end..]
 }
 
 spec fn distance_of(coverage: Coverage, move: Move) -> Int {
