@@ -401,3 +401,21 @@ test "a break isn't moved into the short minutes at the end of a shift" with sce
   shifts = ["Ana,09:00-09:29,09:00-09:14 (09:00-09:29)"]
   with_chart("09:00,1\n09:15,1", shifts, svg => { expect picture.lanes(svg).is_empty() })
 }
+
+test "breaks that are taken in turn leave their quarters covered" with scenarios {
+  shifts = [
+    "Ana,08:00-16:00,10:00-10:10", "Ben,08:00-16:00,10:10-10:20", "Cy,08:00-16:00,10:20-10:30",
+  ]
+  with_chart("10:00,1\n10:15,1", shifts, svg => {
+    expect svg.count("needed 2, present 2<") == 2
+    expect svg.contains(">Every quarter hour has the agents that it needs.<")
+    expect elements(svg, "rect", "shortage").is_empty() and picture.lanes(svg).is_empty()
+  })
+}
+
+test "a gap of one minute is charged as one minute" with scenarios {
+  shifts = ["Ana,08:00-10:05,", "Ben,10:05-10:20,", "Cy,10:21-16:00,"]
+  with_chart("10:00,0.5\n10:15,0.5", shifts, svg => {
+    expect between(svg, "quarter hours, by ", " in all") == "0.02 agent-hours"
+  })
+}
