@@ -42,6 +42,15 @@ spec fn takes_calls(shift: Shift, minute: Int) -> Bool {
     and not any pause in shift.breaks { pause.span.start <= minute < pause.span.end }
 }
 
+pub spec fn headcount(shifts: [Shift], minute: Int) -> Int {
+  shifts.count(shift => is_on_duty(shift, minute))
+}
+
+spec fn is_fewest_on_duty(count: Int, shifts: [Shift], span: Span) -> Bool {
+  (every minute in span.start..span.end { count <= headcount(shifts, minute) })
+    and any minute in span.start..span.end { count == headcount(shifts, minute) }
+}
+
 pub type Coverage {
   pub readonly day: Span,
   pub readonly shifts: List<Shift>,
@@ -50,15 +59,11 @@ pub type Coverage {
 }
   claim @day.end == @day.start + 15 * @quarters.size
   claim every at, quarter in @quarters { forecast.is_quarter_of(@day.start, at, quarter.span) }
-  claim every quarter in @quarters {
-    quarter.present == @shifts.count(shift => is_present(shift, quarter.span))
-  }
+  claim every quarter in @quarters { is_fewest_on_duty(quarter.present, @shifts, quarter.span) }
   claim @minutes.size == 15 * @quarters.size
   claim every at, minute in @minutes { minute.time == @day.start + at }
   claim every at, minute in @minutes { minute.need == @quarters[at / 15].need }
-  claim every minute in @minutes {
-    minute.on_duty == @shifts.count(shift => is_on_duty(shift, minute.time))
-  }
+  claim every minute in @minutes { minute.on_duty == headcount(@shifts, minute.time) }
 
 pub fn Coverage.new(take shifts: List<Shift>, expected: Forecast) -> Coverage {
   claim result.shifts == old shifts and result.day == expected.day
@@ -84,4 +89,12 @@ pub fn Coverage.new(take shifts: List<Shift>, expected: Forecast) -> Coverage {
   })
 
   Coverage { day, shifts, quarters, minutes }
+}
+
+// No shortage is hidden, and none is made up.
+pub proof fn a_quarter_is_short_exactly_when_a_minute_is(coverage: Coverage, quarter: Quarter) {
+  require coverage.quarters.has(quarter)
+  claim (quarter.shortage() > 0) == any minute in quarter.span.start..quarter.span.end {
+    headcount(coverage.shifts, minute) < quarter.need
+  }
 }

@@ -298,28 +298,31 @@ test "each move has a lane of its own, and a caption clear of its bars" (seed: u
   })
 }
 
+// The minutes' shortages in hours, to the nearest hundredth.
 fn agent_hours(shortages: [Int]) -> Text {
-  if shortages.sum() == 4 { "1 agent-hour" } else { "{F64(shortages.sum()) / 4.0} agent-hours" }
+  hundredths = (shortages.sum() * 100 + 30) / 60
+  if hundredths == 100 { "1 agent-hour" } else { "{F64(hundredths) / 100.0} agent-hours" }
 }
 
 test "the words give the shortage before and after the moves" (seed: u64) with scenarios {
   with_drawn_day(seed, (day, best, svg) => {
-    (before, after) = (day.shortages([]), day.shortages(best))
+    (before, after) = (day.minute_shortages([]), day.minute_shortages(best))
     summary = between(elements(svg, "text", "summary")[0], ">", "<")
     if before.sum() == 0 {
       expect summary == "Every quarter hour has the agents that it needs."
     } else {
-      worst = before.find(before.max() else 0) else panic("the deepest is there")
-      quarters = if before.size == 1 { "1 quarter hour" } else { "{before.size} quarter hours" }
+      depths = before.chunks(15).map(minutes => minutes.max() else 0)
+      worst = depths.find(depths.max() else 0) else panic("the deepest is there")
+      quarters = if depths.size == 1 { "1 quarter hour" } else { "{depths.size} quarter hours" }
       expect summary
-        == "Short in {before.count(shortage => shortage > 0)} of {quarters},"
+        == "Short in {depths.count(shortage => shortage > 0)} of {quarters},"
           + " by {agent_hours(before)} in all. The worst is {sample.shown_span(day.quarter(worst))},"
           + " with {day.headcounts([])[worst]} present and {day.needs[worst]} needed."
     }
 
     expect svg.contains(">No break moves are suggested<") == best.is_empty()
     if not best.is_empty() {
-      expect day.minute_shortages(best).sum() <= day.minute_shortages([]).sum() - best.size
+      expect after.sum() <= before.sum() - best.size
       expect between(svg, "the shortage falls from ", ".<")
         == "{agent_hours(before)} to {agent_hours(after)}"
     }

@@ -15,24 +15,13 @@ pub fn Day.quarter(self, at: Int) -> Span {
   Span { start: @start + 15 * at, end: @start + 15 * at + 15 }
 }
 
-// The agents who are present in the quarter that begins at `start`.
+// The fewest agents on duty in any minute of the quarter that begins at `start`.
 pub fn present(shifts: [Shift], start: Int) -> Int {
-  var count = 0
-  for shift in shifts {
-    var minutes_worked = 0
-    for minute in start..start + 15 {
-      is_resting = shift.breaks.any(pause => pause.span.start <= minute < pause.span.end)
-      if shift.span.start <= minute < shift.span.end and not is_resting { minutes_worked += 1 }
-    }
-
-    if minutes_worked == 15 { count += 1 }
-  }
-
-  count
+  List.filled_by(15, at => on_duty(shifts, start + at)).sorted()[0]
 }
 
 // The agents who are on shift and on no break in this minute.
-pub fn on_duty(shifts: [Shift], minute: Int) -> Int {
+fn on_duty(shifts: [Shift], minute: Int) -> Int {
   shifts.count(shift => {
     is_resting = shift.breaks.any(pause => pause.span.start <= minute < pause.span.end)
     shift.span.start <= minute < shift.span.end and not is_resting
@@ -59,11 +48,6 @@ fn Day.minute_gaps(self, taken: [Move]) -> List<Int> {
 
 pub fn Day.minute_shortages(self, taken: [Move]) -> List<Int> {
   @minute_gaps(taken).map(gap => max(-gap, 0))
-}
-
-pub fn Day.shortages(self, taken: [Move]) -> List<Int> {
-  counts = @headcounts(taken)
-  List.filled_by(@needs.size, at => max(@needs[at] - counts[at], 0))
 }
 
 // Every legal place for every break, in the roster's order and then from early to late.

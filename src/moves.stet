@@ -6,7 +6,7 @@
 part moves_proofs, moves_ranking
 
 import ./clock { Span }
-import ./coverage { Coverage, Minute, is_on_duty }
+import ./coverage { Coverage, Minute, headcount, is_on_duty }
 import ./forecast
 import ./roster { Break, Shift }
 

@@ -126,10 +126,6 @@ pub spec fn applied(shifts: [Shift], moves: [Move]) -> [Shift] {
   before.with_item_at(last.shift, Shift { ..shift, breaks })
 }
 
-spec fn headcount(shifts: [Shift], minute: Int) -> Int {
-  shifts.count(shift => is_on_duty(shift, minute))
-}
-
 spec fn agents_taken(shifts: [Shift], moves: [Move], minute: Int) -> Int {
   moves.count(move => takes_agent(shifts, move, minute))
 }
