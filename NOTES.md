@@ -1,18 +1,17 @@
 # Notes
 
 ## Open questions
-- **Does someone who works part of a quarter hour count in it?** The spec doesn't say. For now they don't: a break from 10:10 to 10:20 takes its agent out of both 10:00 and 10:15. So the chart may overstate a shortage, but can't hide one.
 - **Which night is a shift of 22:00-06:00, when the forecast covers the whole day?** For now it's the night that begins on that day. The people who are left from the night before are entered as 00:00-06:00. The same goes for any shift that could touch both ends of a forecast: on one from 06:00 to 06:00, a shift of 05:00-13:00 counts only in the last hour, and this morning's people are entered as 06:00-13:00. It can also hide a shortage: on a forecast from 08:00 to 20:00, a shift of 21:00-09:00 is taken as last night's, and counts until 09:00 even if tonight's was meant. The alternatives are to put dates in the roster, or to refuse such shifts.
 - **Who sets a break's allowed window?** For now the roster does, for each break. A break without a window is never moved.
 - **What says that two rows are the same person?** For now their names do. O'Neil and O’Neil count as two people, as do the Turkish IŞIK and Işık, while two people with one name can't work at once. The alternative is a column of staff numbers.
 
 ## Rules that must always hold
 1. The need is the smallest whole number of agents that meets the target under Erlang C.
-2. Nobody is counted as present while on a break or off shift, nobody is counted twice, and every shift that fills a quarter is counted.
+2. Nobody is counted in a minute of their break or off their shift, nobody is counted twice, and everyone else is counted.
 3. A moved break keeps its length, stays in its allowed window and its shift, and doesn't run into another break.
 4. No suggested move creates or deepens any minute's shortage, whichever of the suggestions I take.
 5. Every suggested move eases some minute's shortage.
-6. The chart shades the shortages and surpluses that the numbers give, and no others.
+6. The chart shades the shortages and surpluses that the numbers give, and no others. A quarter is shaded short exactly when some minute of it has fewer on duty than it needs.
 7. A mistake in my files is reported with its line, and never drawn as if it were right.
 
 ## Other rules
@@ -21,7 +20,7 @@
 - The target has to be above 0% and below 100%, since no number of agents reaches 100% under the formula.
 - A quarter whose calls would keep over a million agents busy is refused as a mistake.
 - Each shift is taken to start in the 24 hours before the forecast ends. Days have no clock changes, so a forecast that skips or repeats an hour is refused.
-- A name may have several shifts if they don't overlap. Names are compared without case, invisible characters, or the kind and number of spaces between their words, and one with nothing to see is missing. Each shift is counted separately, so a handover in the middle of a quarter counts for neither side.
+- A name may have several shifts if they don't overlap. Names are compared without case, invisible characters, or the kind and number of spaces between their words, and one with nothing to see is missing.
 - A break has to be inside its window, and the window inside its shift. Breaks may touch, before or after a move, but can't overlap.
 - Moves are chosen one at a time. The next is the one with the most relief, which is the shortage that the earlier moves leave, added up over the forecast's minutes in which its agent comes back. Any relief counts, even if no quarter's number changes. A tie goes to the move over the fewest minutes, then to the first in the roster by row and by column, and then to the earlier time. They stop only at the limit, or when no move is left that's legal, safe and helpful.
 - A move takes its agent off duty only in minutes that had a spare agent before any move, so swaps and chains of moves aren't suggested. No two moves use the same spare agent in the same minute. Minutes that are in both the old break and the new one need none.

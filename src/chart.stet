@@ -50,8 +50,9 @@ fn describe_shortages(coverage: Coverage) -> Text {
 }
 
 fn missing_hours(coverage: Coverage) -> Text {
-  minutes = coverage.quarters.sum(quarter => quarter.shortage() * quarter.span.length())
-  if minutes == 60 { "1 agent-hour" } else { "{F64(minutes) / 60.0} agent-hours" }
+  minutes = coverage.minutes.sum(minute => minute.shortage())
+  hours = (F64(minutes) / 60.0).to_fixed(2).without_trailing_zeros()
+  if minutes == 60 { "1 agent-hour" } else { "{hours} agent-hours" }
 }
 
 fn calls_panel(coverage: Coverage, top: F64, bottom: F64) -> Html {

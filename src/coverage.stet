@@ -9,27 +9,12 @@ pub fn Minute.shortage(self) -> Int { max(@need - @on_duty, 0) }
 
 pub fn Minute.surplus(self) -> Int { max(@on_duty - @need, 0) }
 
+// `present` is the fewest agents on duty in any of its minutes.
 pub data Quarter { span: Span, calls: F64, need: Size, present: Size }
 
 pub fn Quarter.shortage(self) -> Int { max(@need - @present, 0) }
 
 pub fn Quarter.surplus(self) -> Int { max(@present - @need, 0) }
-
-// An agent counts toward a quarter only by taking calls in every minute of it.
-pub fn is_present(shift: Shift, quarter: Span) -> Bool {
-  claim result == every minute in quarter.start..quarter.end { takes_calls(shift, minute) }
-
-  // If the agent misses a minute, it's the first, the last, or the first of a break.
-  prove if not shift.span.contains(quarter) {
-    not takes_calls(shift, quarter.start) or not takes_calls(shift, quarter.end - 1)
-  }
-
-  prove every pause in shift.breaks {
-    if pause.span.overlaps(quarter) { not takes_calls(shift, max(pause.span.start, quarter.start)) }
-  }
-
-  shift.span.contains(quarter) and not shift.breaks.any(pause => pause.span.overlaps(quarter))
-}
 
 pub fn is_on_duty(shift: Shift, minute: Int) -> Bool {
   claim result == takes_calls(shift, minute)
@@ -85,10 +70,19 @@ pub fn Coverage.new(take shifts: List<Shift>, expected: Forecast) -> Coverage {
     span: demand.span,
     calls: demand.calls,
     need: demand.need,
-    present: shifts.count(shift => is_present(shift, demand.span)),
+    present: fewest_on_duty(minutes, day, demand.span),
   })
 
   Coverage { day, shifts, quarters, minutes }
+}
+
+fn fewest_on_duty(minutes: [Minute], day: Span, span: Span) -> Size {
+  claim every time in span.start..span.end { result <= minutes[time - day.start].on_duty }
+  claim any time in span.start..span.end { result == minutes[time - day.start].on_duty }
+
+  var fewest = minutes[span.start - day.start].on_duty
+  for time in span.start + 1..span.end { fewest = min(fewest, minutes[time - day.start].on_duty) }
+  fewest
 }
 
 // No shortage is hidden, and none is made up.

@@ -22,6 +22,12 @@ test "two breaks in one quarter take their agent out once" {
   expect present("Ana,8:00-12:00,9:00-9:05,9:10-9:15\nBo,8:00-12:00") == [1, 2, 2, 2]
 }
 
+test "a handover in the middle of a quarter covers it, unless it leaves a gap" {
+  expect present("Ana,8:00-9:20\nBo,9:20-12:00") == [1, 1, 1, 1]
+  expect present("Ana,8:00-9:20\nAna,9:20-12:00") == [1, 1, 1, 1]
+  expect present("Ana,8:00-9:20\nBo,9:21-12:00") == [1, 0, 1, 1]
+}
+
 test "a quarter is short, has agents to spare, or neither" {
   (present, shortage, surplus) = each((1, 2, 0), (3, 0, 0), (7, 0, 4))
   quarter = Quarter { span: Span { start: 0, end: 15 }, calls: 5.0, need: 3, present }

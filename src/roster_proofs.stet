@@ -1,12 +1,12 @@
 // What reading a roster promises, and why it holds.
 part of roster
 
-// The shifts that are counted in a quarter all belong to different people.
-pub proof fn nobody_is_counted_twice(text: Str, day: Span, quarter: Span) {
+// The shifts that are counted in a minute all belong to different people.
+pub proof fn nobody_is_counted_twice(text: Str, day: Span, minute: Int) {
   claim if read(text, day) returns shifts {
     every at, shift in shifts {
       every before in 0..at {
-        if coverage.is_present(shift, quarter) and coverage.is_present(shifts[before], quarter) {
+        if coverage.is_on_duty(shift, minute) and coverage.is_on_duty(shifts[before], minute) {
           person(shift.name) != person(shifts[before].name)
         }
       }
@@ -27,13 +27,11 @@ spec fn has_no_double_shift(shifts: [Shift]) -> Bool {
 pub proof fn nobody_is_counted_during_a_written_break(
   text: Str,
   day: Span,
-  quarter: Span,
   minute: Int,
   at: Size,
   column: Size,
 ) {
   require sheet.read(text) returns _ and read(text, day) returns _
-  require quarter.start <= minute < quarter.end
 
   spec file = sheet.read(text)
 
@@ -43,7 +41,7 @@ pub proof fn nobody_is_counted_during_a_written_break(
 
   claim parse_break(file.rows[at].cells[column]) is some((written, _))
     and if (minute - written.start).floor_mod(24 * 60) < written.end - written.start {
-      not coverage.is_present(read(text, day)[at], quarter)
+      not coverage.is_on_duty(read(text, day)[at], minute)
     }
 }
 
