@@ -69,6 +69,45 @@ pub proof fn no_choice_creates_or_deepens_a_shortage(
     <= headcount(applied(shifts, taken), minute.time)
 }
 
+// Whichever earlier suggestions are declined, a move adds an agent to a minute that's still short.
+pub proof fn each_move_helps_after_any_choice(
+  coverage: Coverage,
+  limit: Size,
+  declined: Set<Int>,
+  at: Size,
+) {
+  spec suggested = suggest(coverage, limit)
+
+  require at < suggested.size
+
+  spec move = suggested[at]
+  spec taken = suggested[..at].filter(other => not declined.has(other.shift))
+
+  claim any minute in coverage.minutes {
+    before = headcount(applied(coverage.shifts, taken), minute.time)
+    before < minute.need
+      and headcount(applied(coverage.shifts, taken + [move]), minute.time) == before + 1
+  }
+
+  (shifts, earlier) = (coverage.shifts, suggested[..at])
+  prove relief_of(coverage, earlier, move) > 0
+  prove any minute in coverage.minutes {
+    brings_back(shifts, move, minute.time) and still_lacking(coverage, earlier, minute) > 0
+  }
+
+  eased = coverage.minutes.first_where(minute => {
+    brings_back(shifts, move, minute.time) and still_lacking(coverage, earlier, minute) > 0
+  }) else return
+
+  // Declining a move never brings more agents back, so that minute is still short.
+  prove agents_returned(shifts, taken, eased.time) <= agents_returned(shifts, earlier, eased.time)
+  prove has_one_move_per_shift(earlier)
+  prove has_one_move_per_shift(taken)
+  prove every other in taken { other.shift != move.shift }
+  only_returned_agents_arrive(shifts, taken, eased.time)
+  a_move_changes_only_its_agent(shifts, taken, move, eased.time)
+}
+
 // No break is sent to a minute whose need is unknown.
 pub proof fn breaks_move_only_into_forecast_quarters(
   shifts: List<Shift>,
@@ -104,6 +143,33 @@ proof fn only_taken_agents_leave(shifts: [Shift], moves: [Move], minute: Int) {
   )
 }
 
+proof fn only_returned_agents_arrive(shifts: [Shift], moves: [Move], minute: Int) {
+  require has_one_move_per_shift(moves)
+  claim headcount(applied(shifts, moves), minute)
+    <= headcount(shifts, minute) + agents_returned(shifts, moves, minute)
+
+  last = moves.last() else return
+  earlier = moves[..moves.size - 1]
+  only_returned_agents_arrive(shifts, earlier, minute)
+  a_move_changes_only_its_agent(shifts, earlier, last, minute)
+  prove earlier + [last] == moves
+}
+
+proof fn a_move_changes_only_its_agent(shifts: [Shift], earlier: [Move], move: Move, minute: Int) {
+  require every other in earlier { other.shift != move.shift }
+
+  spec before = applied(shifts, earlier)
+  spec after = applied(shifts, earlier + [move])
+  spec gain = headcount(after, minute) - headcount(before, minute)
+
+  claim if brings_back(shifts, move, minute) { gain == 1 } else { gain <= 0 }
+
+  prove (earlier + [move])[..earlier.size] == earlier
+  if move.shift >= shifts.size { return }
+  prove before[move.shift] == shifts[move.shift]
+  prove after == before.with_item_at(move.shift, applied(shifts, [move])[move.shift])
+}
+
 spec fn can_follow(coverage: Coverage, earlier: [Move], move: Move) -> Bool {
   is_legal(coverage, move)
     and eases_a_shortage(coverage, move)
@@ -117,6 +183,9 @@ spec fn can_follow(coverage: Coverage, earlier: [Move], move: Move) -> Bool {
 
 pub spec fn applied(shifts: [Shift], moves: [Move]) -> [Shift] {
   claim result.size == shifts.size
+  claim every at, shift in shifts {
+    result[at] == shift or any move in moves { move.shift == at }
+  }
 
   last = moves.last() else return shifts
   before = applied(shifts, moves[..moves.size - 1])
@@ -128,6 +197,10 @@ pub spec fn applied(shifts: [Shift], moves: [Move]) -> [Shift] {
 
 spec fn agents_taken(shifts: [Shift], moves: [Move], minute: Int) -> Int {
   moves.count(move => takes_agent(shifts, move, minute))
+}
+
+spec fn agents_returned(shifts: [Shift], moves: [Move], minute: Int) -> Int {
+  moves.count(move => brings_back(shifts, move, minute))
 }
 
 // The agents who are on duty in both rosters.

@@ -39,8 +39,7 @@ spec fn relief_of(coverage: Coverage, earlier: [Move], move: Move) -> Int {
 }
 
 spec fn still_lacking(coverage: Coverage, earlier: [Move], minute: Minute) -> Int {
-  returned = earlier.count(move => brings_back(coverage.shifts, move, minute.time))
-  max(minute.need - minute.on_duty - returned, 0)
+  max(minute.need - minute.on_duty - agents_returned(coverage.shifts, earlier, minute.time), 0)
 }
 
 // The balances that the search works from are the true ones after the `earlier` moves.
