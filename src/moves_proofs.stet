@@ -102,8 +102,6 @@ pub proof fn each_move_helps_after_any_choice(
   // Declining a move never brings more agents back, so that minute is still short.
   prove agents_returned(shifts, taken, eased.time) <= agents_returned(shifts, earlier, eased.time)
   prove has_one_move_per_shift(earlier)
-  prove has_one_move_per_shift(taken)
-  prove every other in taken { other.shift != move.shift }
   only_returned_agents_arrive(shifts, taken, eased.time)
   a_move_changes_only_its_agent(shifts, taken, move, eased.time)
 }
@@ -152,7 +150,6 @@ proof fn only_returned_agents_arrive(shifts: [Shift], moves: [Move], minute: Int
   earlier = moves[..moves.size - 1]
   only_returned_agents_arrive(shifts, earlier, minute)
   a_move_changes_only_its_agent(shifts, earlier, last, minute)
-  prove earlier + [last] == moves
 }
 
 proof fn a_move_changes_only_its_agent(shifts: [Shift], earlier: [Move], move: Move, minute: Int) {
@@ -167,7 +164,6 @@ proof fn a_move_changes_only_its_agent(shifts: [Shift], earlier: [Move], move: M
   prove (earlier + [move])[..earlier.size] == earlier
   if move.shift >= shifts.size { return }
   prove before[move.shift] == shifts[move.shift]
-  prove after == before.with_item_at(move.shift, applied(shifts, [move])[move.shift])
 }
 
 spec fn can_follow(coverage: Coverage, earlier: [Move], move: Move) -> Bool {
