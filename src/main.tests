@@ -384,41 +384,126 @@ test "a name that isn't UTF-8 is reported with its line" with scenarios {
   })
 }
 
-// Saves the chart of these rows. At this target, 0, 0.5, 1 and 3 calls need 0, 1, 2 and 3 agents.
-fn with_chart(calls: Str, shifts: [Str], check: fn(Str)) {
+// What a chart tells a shift lead. `short` and `after` are the agent-hours before and after the
+// moves, if it gives them.
+data Reading {
+  needed: List<Int>,
+  present: List<Int>,
+  short: Text? = none,
+  moved: List<Text> = [],
+  after: Text? = none,
+}
+
+fn word_after(svg: Str, words: Str) -> Text? {
+  rest = try svg.cut_text(words).1
+  copy rest.cut(' ').0
+}
+
+fn reading_of(svg: Str) -> Reading {
+  agents = picture.panel_of(svg, "Agents")
+  Reading {
+    needed: picture.line_values(agents, "need").chunks(2).map(ends => ends[0]),
+    present: picture.line_values(agents, "present").chunks(2).map(ends => ends[0]),
+    short: word_after(svg, "quarter hours, by "),
+    moved: elements(svg, "tspan", "name").map(caption => {
+      "{between(caption, ">", "<")} to {between(caption, "→ ", "<")}"
+    }),
+    after: word_after(svg, "agent-hours to "),
+  }
+}
+
+fn expect_chart(calls: Str, shifts: [Str], expected: Reading) {
   with_tool(() => {
     write_file("calls.csv", "time,calls\n{calls}\n")
     write_file("roster.csv", "name,shift,break\n{shifts.join("\n")}\n")
     options = "--handling 270s --target 80 --within 20s --out day.svg"
     expect run_command("calls.csv roster.csv {options}") == CommandResult {}
-    check(read_file("day.svg") else panic("the chart was saved"))
+
+    svg = read_file("day.svg") else panic("the chart was saved")
+    expect reading_of(svg) == expected
+    expect elements(svg, "rect", "shortage").is_empty() == (expected.short is none)
+    expect svg.contains(">Every quarter hour has the agents") == (expected.short is none)
   })
 }
 
 test "a break isn't moved into minutes that have nobody to spare" with scenarios {
   shifts = ["Ana,08:00-16:00,10:10-10:25 (09:30-11:00)", "Ben,08:00-16:00,"]
-  with_chart("10:00,1\n10:15,1", shifts, svg => { expect picture.lanes(svg).is_empty() })
+  reading = Reading { needed: [2, 2], present: [1, 1], short: "0.25" }
+  expect_chart("10:00,1\n10:15,1", shifts, reading)
 }
 
 test "a break isn't moved into the short minutes at the end of a shift" with scenarios {
   shifts = ["Ana,09:00-09:29,09:00-09:14 (09:00-09:29)"]
-  with_chart("09:00,1\n09:15,1", shifts, svg => { expect picture.lanes(svg).is_empty() })
+  reading = Reading { needed: [2, 2], present: [0, 0], short: "0.75" }
+  expect_chart("09:00,1\n09:15,1", shifts, reading)
 }
 
 test "breaks that are taken in turn leave their quarters covered" with scenarios {
   shifts = [
     "Ana,08:00-16:00,10:00-10:10", "Ben,08:00-16:00,10:10-10:20", "Cy,08:00-16:00,10:20-10:30",
   ]
-  with_chart("10:00,1\n10:15,1", shifts, svg => {
-    expect svg.count("needed 2, present 2<") == 2
-    expect svg.contains(">Every quarter hour has the agents that it needs.<")
-    expect elements(svg, "rect", "shortage").is_empty() and picture.lanes(svg).is_empty()
-  })
+
+  expect_chart("10:00,1\n10:15,1", shifts, Reading { needed: [2, 2], present: [2, 2] })
 }
 
 test "a gap of one minute is charged as one minute" with scenarios {
   shifts = ["Ana,08:00-10:05,", "Ben,10:05-10:20,", "Cy,10:21-16:00,"]
-  with_chart("10:00,0.5\n10:15,0.5", shifts, svg => {
-    expect between(svg, "quarter hours, by ", " in all") == "0.02 agent-hours"
+  reading = Reading { needed: [1, 1], present: [1, 0], short: "0.02" }
+  expect_chart("10:00,0.5\n10:15,0.5", shifts, reading)
+}
+
+test "a break may move to the spare minutes of a quarter that shows no surplus" with scenarios {
+  shifts = ["Ana,08:00-16:00,10:00-10:10 (10:00-10:30)", "Ben,08:00-16:00,", "Cy,10:20-16:00,"]
+  expect_chart("10:00,1\n10:15,1", shifts, Reading {
+    needed: [2, 2],
+    present: [1, 2],
+    short: "0.17",
+    moved: ["Ana to 10:20–10:30"],
+    after: "0",
+  })
+}
+
+test "fifteen minutes that lack one agent come before five that lack two" with scenarios {
+  shifts = [
+    "Ana,08:00-16:00,10:00-10:05 (10:00-10:45)",
+    "Ben,08:00-16:00,10:15-10:30 (10:15-10:45)",
+  ]
+
+  expect_chart("10:00,3\n10:15,1\n10:30,0", shifts, Reading {
+    needed: [3, 2, 0],
+    present: [1, 1, 2],
+    short: "0.58",
+    moved: ["Ben to 10:30–10:45", "Ana to 10:30–10:35"],
+    after: "0.25",
+  })
+}
+
+test "ten minutes that lack two agents come before fifteen that lack one" with scenarios {
+  shifts = [
+    "Ben,08:00-16:00,10:15-10:30 (10:15-10:45)",
+    "Ana,08:00-16:00,10:00-10:10 (10:00-10:45)",
+  ]
+
+  expect_chart("10:00,3\n10:15,1\n10:30,0", shifts, Reading {
+    needed: [3, 2, 0],
+    present: [1, 1, 2],
+    short: "0.67",
+    moved: ["Ana to 10:30–10:40", "Ben to 10:30–10:45"],
+    after: "0.25",
+  })
+}
+
+test "two moves take turns with one spare agent, past midnight" with scenarios {
+  shifts = [
+    "Ana,22:00-06:00,23:45-23:55 (23:45-00:30)",
+    "Ben,22:00-06:00,23:45-23:55 (23:45-00:30)",
+  ]
+
+  expect_chart("23:45,1\n00:00,0.5\n00:15,0.5", shifts, Reading {
+    needed: [2, 1, 1],
+    present: [0, 2, 2],
+    short: "0.33",
+    moved: ["Ana to 00:00–00:10", "Ben to 00:10–00:20"],
+    after: "0",
   })
 }

@@ -155,6 +155,10 @@ test "every move is the model's, and they stop where the model's do" (seed: u64)
   expect suggest_for(day, 6) == day.best_moves(6)
 }
 
+test "if the roster keeps to the edges of quarters, so do the moves" (seed: u64) {
+  expect suggest_for(random_day(seed, 15), 6).all(move => move.to.start % 15 == 0)
+}
+
 test "the random days often have several moves" {
   grain = each(1, 5)
   counts = List.filled_by(200, seed => suggest_for(random_day(u64(seed), grain), 6).size)
