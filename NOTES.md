@@ -1,9 +1,7 @@
 # Notes
 
 ## Open questions
-- **Which night is a shift of 22:00-06:00, when the forecast covers the whole day?** For now it's the night that begins on that day. The people who are left from the night before are entered as 00:00-06:00. The same goes for any shift that could touch both ends of a forecast: on one from 06:00 to 06:00, a shift of 05:00-13:00 counts only in the last hour, and this morning's people are entered as 06:00-13:00. It can also hide a shortage: on a forecast from 08:00 to 20:00, a shift of 21:00-09:00 is taken as last night's, and counts until 09:00 even if tonight's was meant. The alternatives are to put dates in the roster, or to refuse such shifts.
-- **Who sets a break's allowed window?** For now the roster does, for each break. A break without a window is never moved.
-- **What says that two rows are the same person?** For now their names do. O'Neil and O’Neil count as two people, as do the Turkish IŞIK and Işık, while two people with one name can't work at once. The alternative is a column of staff numbers.
+- **Should a suggestion be dropped if later ones make it needless?** Each eases a shortage, whichever of those before it are taken. But if one agent is lacking from 10:00 to 10:30, the first move may free 10:05-10:25, and the next two 10:00-10:15 and 10:15-10:30. Those two are then enough alone. For now all three are suggested, as the ranking gives them.
 
 ## Rules that must always hold
 1. The need is the smallest whole number of agents that meets the target under Erlang C.
@@ -19,7 +17,7 @@
 - A target that's met exactly is met. The share of late calls gets one part in a trillion of slack, besides the rounding of the target as it was typed, so that rounding can't decide a tie.
 - The target has to be above 0% and below 100%, since no number of agents reaches 100% under the formula.
 - A quarter whose calls would keep over a million agents busy is refused as a mistake.
-- Each shift is taken to start in the 24 hours before the forecast ends. Days have no clock changes, so a forecast that skips or repeats an hour is refused.
+- Days have no clock changes, so a forecast that skips or repeats an hour is refused.
 - A name may have several shifts if they don't overlap. Names are compared without case, invisible characters, or the kind and number of spaces between their words, and one with nothing to see is missing.
 - A break has to be inside its window, and the window inside its shift. Breaks may touch, before or after a move, but can't overlap.
 - Moves are chosen one at a time. The next is the one with the most relief, which is the shortage that the earlier moves leave, added up over the forecast's minutes in which its agent comes back. Any relief counts, even if no quarter's number changes. A tie goes to the move over the fewest minutes, then to the first in the roster by row and by column, and then to the earlier time. They stop only at the limit, or when no move is left that's legal, safe and helpful.

@@ -31,6 +31,8 @@ test "a night shift starts in the forecast if it can, and otherwise before it" {
 
   expect read(text, hours(4, 12)).map(shift => shift.span) == [hours(-2, 6), hours(2, 10)]
   expect read(text, hours(18, 30)).map(shift => shift.span) == [hours(22, 30), hours(26, 34)]
+  expect read("name,shift\nAna,21:00-09:00\n", hours(8, 20))[0].span == hours(-3, 9)
+  expect read("name,shift\nAna,22:00-06:00\nAna,00:00-06:00\n", whole_day)[1].span == hours(0, 6)
 }
 
 test "nobody can work two shifts at once" {
