@@ -122,7 +122,7 @@ pub proof fn breaks_move_only_into_forecast_quarters(
   prove holder.span.start <= minute < holder.span.end
 }
 
-// Each move costs a minute at most the one agent that it takes.
+// In any minute, each move costs at most the one agent that it takes.
 proof fn only_taken_agents_leave(shifts: [Shift], moves: [Move], minute: Int) {
   claim staying(shifts, applied(shifts, moves), minute)
     >= headcount(shifts, minute) - agents_taken(shifts, moves, minute)

@@ -1,5 +1,5 @@
 #!/bin/sh
-# Charts 500 agents with three breaks each, windows of two hours and 20 moves, in two seconds of CPU.
+# Charts 500 agents with three breaks each, two-hour windows and 20 moves, in two seconds of CPU.
 # Every place in a window is allowed, and none frees a whole break, so the search can skip nothing.
 set -eu
 
