@@ -1,7 +1,7 @@
 # Notes
 
 ## Open questions
-- **Should a suggestion be dropped if later ones make it needless?** Each eases a shortage, whichever of those before it are taken. But if one agent is lacking from 10:00 to 10:30, the first move may free 10:05-10:25, and the next two 10:00-10:15 and 10:15-10:30. Those two are then enough alone. For now all three are suggested, as the ranking gives them.
+- **Should a shift that starts as the forecast ends be asked to come early?** Shifts have no dates, and each starts in the 24 hours before the forecast ends. So on an 08:00-20:00 forecast, 20:00-04:00 is last night's, and isn't asked for 19:00-20:00 even if it's available from 18:00. It counts toward its person's longest day all the same. For now, a lead gets that request by running the forecast a quarter past the shift's start.
 
 ## Rules that must always hold
 1. The need is the smallest whole number of agents that meets the target under Erlang C.
@@ -11,6 +11,9 @@
 5. Every suggested move eases some minute's shortage.
 6. The chart shades the shortages and surpluses that the numbers give, and no others. A quarter is shaded short exactly when some minute of it has fewer on duty than it needs.
 7. A mistake in my files is reported with its line, and never drawn as if it were right.
+8. Nobody is asked for time outside their available hours, beyond their longest day, or when they're already working, and the total never exceeds the budget.
+9. Every block of overtime covers a minute that's short, whichever moves I take.
+10. Whichever moves and requests I take, no minute's shortage is created or deepened, and nobody is counted twice or on a break.
 
 ## Other rules
 - A quarter with no calls needs nobody. Any other needs more agents than its load in erlangs, however long callers may wait.
@@ -23,9 +26,17 @@
 - Moves are chosen one at a time. The next is the one with the most relief, which is the shortage that the earlier moves leave, added up over the forecast's minutes in which its agent comes back. Any relief counts, even if no quarter's number changes. A tie goes to the move over the fewest minutes, then to the first in the roster by row and by column, and then to the earlier time. They stop only at the limit, or when no move is left that's legal, safe and helpful.
 - A move takes its agent off duty only in minutes that had a spare agent before any move, so swaps and chains of moves aren't suggested. No two moves use the same spare agent in the same minute. Minutes that are in both the old break and the new one need none.
 - A break is never moved outside the forecast's hours, where the need is unknown.
+- Overtime is chosen after the moves, for the shortage that all of them leave, one 15-minute block at a time. A block joins the start or the end of a shift, as extended so far, even off a quarter's edge, and brings no breaks. All of it has to fit in that row's available hours, the forecast, the budget and the person's longest day. It may touch that person's other shifts and overtime, but can't overlap them.
+- The next block is the one with the most relief, which is the shortage still left, added up over its minutes. A tie goes to a person who already has overtime on any row, then to the first row, and then to the earlier time. They stop when no allowed block has any relief, so a covered stretch isn't bridged.
+- The blocks at one end of a shift make one request. Requests are in the order of their starts, and then of their rows.
+- A move or a block stays suggested even if later ones make it needless.
+- Available hours last a day at most, so 00:00-24:00 doesn't contain the shift 22:00-06:00, and is refused there.
+- With a budget above 0, the chart has "Suggested overtime", even if the budget is too small for a block. A lane shows only what's inside the forecast, so a shift that just touches its edge has no bar.
+- The agents panel marks a quarter after overtime only if its number differs from the one after the moves, and the legend names the mark only if there is one. The shading, the summary and the tooltips describe the roster as written.
+- In the list, line breaks and tabs in a name or a heading become a space, and other control characters are left out. If the chart can't be saved, no list is printed.
 - `--out` can't name one of the two input files.
 - In the panel of present minus needed, every shortage and surplus is at least two pixels high, however small it is on that scale.
 - A quoted cell may have several lines. But if one has a time between separators, as a row does, the cell is refused as a pair of stray quotation marks. So is a heading of several lines, if another heading is just a time or a span, or if no row has as many cells as the headings, as a spreadsheet's would.
 - Cells may be separated by commas, semicolons, tabs or bars. A fraction has a point, and thousands aren't grouped. Between semicolons, a number such as 1.200 is refused, since it could be either.
-- A move's times read from left to right, whatever script the name and the heading are in.
-- A title or a move's caption that may be too wide for the chart is set smaller, and never shortened.
+- A caption's times read from left to right, whatever script the name and the heading are in. In the list, the invisible mark that does this follows only words in a right-to-left script.
+- A title or a caption that may be too wide for the chart is set smaller, and never shortened.
