@@ -8,7 +8,10 @@ import ./roster { Break, Shift }
 fn lane_for(name: Str, label: Str, window: Span = Span { start: 780, end: 810 }) -> picture.Lane {
   expected = forecast.with_needs(List.filled(48, Size(0)))
   pause = Break { label, span: Span { start: 780, end: 795 }, window }
-  coverage = Coverage([Shift { name, span: expected.day, breaks: [pause] }], expected)
+  coverage = Coverage(
+    [Shift { name, span: expected.day, available: expected.day, breaks: [pause] }],
+    expected,
+  )
   move = Move { shift: 0, pause: 0, to: Span { start: 795, end: 810 } }
   picture.lanes(lanes(coverage, [move], 0.0).xml())[0]
 }

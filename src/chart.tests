@@ -19,7 +19,9 @@ fn day_with(needs: [Size], present: [Size]) -> Outlook {
   var shifts = List<Shift>()
   for at, count in present {
     span = Span { start: 540 + at * 15, end: 555 + at * 15 }
-    for _ in 0..count { shifts.push(Shift { name: "someone", span, breaks: [] }) }
+    for _ in 0..count {
+      shifts.push(Shift { name: "someone", span, available: span, breaks: [] })
+    }
   }
 
   coverage = Coverage(shifts, forecast.with_needs(needs))

@@ -15,7 +15,8 @@ type MoveCount = Int where 0 <= it <= 20  // The spec asks for a few.
 // Draws a day's calls against the staff on duty, as SVG.
 data Options {
   calls: cli.File,  // a CSV file with the columns time and calls
-  roster: cli.File,  // a CSV file with the columns name and shift, and others for breaks
+  // a CSV file with the columns name, shift and maybe available, and others for breaks
+  roster: cli.File,
   handling: erlang.HandlingTime,  // the average handling time, such as 270s
   target: erlang.Percent,  // the percentage of calls to answer in time, such as 80
   wait: erlang.WaitTime,  // how soon those calls have to be answered, such as 20s

@@ -1,4 +1,4 @@
-// Reads the shifts and their breaks.
+// Reads the shifts, with their breaks and available hours.
 part roster_proofs
 
 import unicode
@@ -9,10 +9,12 @@ import ./sheet { Mistake, Row, Sheet }
 // The whole break has to fit in `window`. A break that can't be moved is its own window.
 pub data Break { label: Text, span: Span, window: Span }
 
-pub data Shift { name: Text, span: Span, breaks: List<Break> }
+// Overtime has to fit in `available`. For a shift that can have none, that's its own span.
+pub data Shift { name: Text, span: Span, available: Span, breaks: List<Break> }
 
-// Each shift is taken to start in the 24 hours before the end of `day`. Every column but the name
-// and the shift holds breaks, so that a heading that we don't know can't hide one.
+// Each shift is taken to start in the 24 hours before the end of `day`. Every column but the name,
+// the shift and the available hours holds breaks, so that a heading that we don't know can't hide
+// one.
 pub fn read(text: Str, day: Span) -> List<Shift> {
   claim if succeeds {
     sheet.read(text) returns file and matches_rows(result, file, file.rows, day)
@@ -23,6 +25,11 @@ pub fn read(text: Str, day: Span) -> List<Shift> {
   file = sheet.read(text)
   name_column = file.column("name")
   shift_column = file.column("shift")
+  available_column: Int? = if file.headings.has("available") {
+    file.column("available")
+  } else {
+    none
+  }
 
   var shifts = List<Shift>(), worked = Map<Text, List<Span>>()
   for at, row in file.rows {
@@ -32,11 +39,12 @@ pub fn read(text: Str, day: Span) -> List<Shift> {
       worked.get(person(earlier.name)) is some(known) and known.has(earlier.span)
     }
 
-    var shift = read_shift(row, name_column, shift_column, day)
+    var shift = read_shift(row, name_column, shift_column, available_column, day)
     for column, cell in row.cells {
       invariant matches_break_cells(shift, break_cells(file, row, column))
 
-      if column == name_column or column == shift_column or cell.is_empty() { continue }
+      if column == name_column or column == shift_column or column == available_column { continue }
+      if cell.is_empty() { continue }
       shift.breaks.push(read_break(cell, file.headings[column], shift, row.line))
     }
 
@@ -64,16 +72,49 @@ fn person(name: Str) -> Text {
 }
 
 // The shift has no breaks yet.
-fn read_shift(row: Row, name_column: Int, shift_column: Int, day: Span) -> Shift {
+fn read_shift(
+  row: Row,
+  name_column: Int,
+  shift_column: Int,
+  available_column: Int?,
+  day: Span,
+) -> Shift {
   name = row.cells[name_column]
   if person(name).is_empty() {
     fail Mistake { line: row.line, message: "the name is missing" }
   }
 
   cell = row.cells[shift_column]
-  span = clock.parse_span(cell)
+  written = clock.parse_span(cell)
     else fail Mistake { line: row.line, message: "\"{cell}\" isn't a shift such as 09:00-17:30" }
-  Shift { name, span: span.first_from(day.end - clock.minutes_per_day), breaks: [] }
+  span = written.first_from(day.end - clock.minutes_per_day)
+  available = if available_column is some(column) {
+    read_available(row.cells[column], span, row.line)
+  } else {
+    span
+  }
+
+  Shift { name, span, available, breaks: [] }
+}
+
+fn read_available(cell: Str, shift: Span, line: Int) -> Span {
+  if cell.is_empty() { return shift }
+
+  written = clock.parse_span(cell) else fail Mistake {
+    line,
+    message: "\"{cell}\" isn't a span of available hours such as 07:00-19:00",
+  }
+
+  // They start with the shift, or less than a day before it.
+  available = written.first_from(shift.start - clock.minutes_per_day + 1)
+  if not available.contains(shift) {
+    fail Mistake {
+      line,
+      message: "the available hours {available} don't contain the shift {shift}",
+    }
+  }
+
+  available
 }
 
 // Reads a break that's to be added to `shift`.

@@ -15,7 +15,8 @@ test "every other column holds breaks, which may have windows" {
     Break { label: "break", span: hours(15, 16), window: hours(15, 16) },
   ]
 
-  expect read(text, whole_day) == [Shift { name: "Ana", span: hours(9, 17), breaks }]
+  expect read(text, whole_day)
+    == [Shift { name: "Ana", span: hours(9, 17), available: hours(9, 17), breaks }]
 }
 
 test "a roster may be empty, and a person may work a split shift" {
@@ -101,4 +102,46 @@ test "a quotation mark in the headings can't swallow the first shift" {
     line: 1,
     ..,
   }
+}
+
+test "the available hours aren't a break, and an empty cell leaves no room for overtime" {
+  text = "Available,name,shift,tea\n7:00-19:00,Ana,9:00-17:00,10:00-11:00\n,Bo,9:00-17:00\n9:00-17:00,Cy,9:00-17:00\n"
+  shifts = read(text, whole_day)
+  expect shifts.map(shift => shift.available) == [hours(7, 19), hours(9, 17), hours(9, 17)]
+  expect shifts.map(shift => Int(shift.breaks.size)) == [1, 0, 0]
+}
+
+test "the available hours are placed around their shift, on either side of midnight" {
+  (cells, available) = each(
+    ("16:00-23:00,15:00-02:00", hours(15, 26)),
+    ("01:00-05:00,22:00-06:00", hours(-2, 6)),
+    ("22:00-06:00,22:00-21:00", hours(22, 45)),
+    ("00:00-08:00,24:00-09:00", hours(0, 9)),
+    ("00:00-24:00,00:00-24:00", hours(0, 24)),
+  )
+
+  expect read("name,shift,available\nAna,{cells}\n", whole_day)[0].available == available
+}
+
+test "available hours that don't contain the shift are refused" {
+  cell = each("22:01–07:00", "21:00–05:59", "06:00–22:00", "00:00–00:01")
+  expect read("name,shift,available\nAna,22:00-06:00,{cell}\n", whole_day) fails Mistake {
+    line: 2,
+    message: "the available hours {cell} don't contain the shift 22:00–06:00",
+  }
+
+  expect read("name,shift,available\nAna,22:00-06:00,00:00-24:00\n", whole_day) fails Mistake {
+    line: 2,
+    ..,
+  }
+}
+
+test "available hours that can't be read are refused, and so is a second column of them" {
+  cell = each("yes", "19:00", "7:00-7:00", "9:00-17:00 (7:00-19:00)")
+  expect read("name,shift,available\nAna,9:00-17:00,{cell}\n", whole_day) fails Mistake {
+    line: 2,
+    message: "\"{cell}\" isn't a span of available hours such as 07:00-19:00",
+  }
+
+  expect read("name,shift,available,Available\n", whole_day) fails Mistake { line: 1, .. }
 }

@@ -36,7 +36,7 @@ pub proof fn nobody_is_counted_during_a_written_break(
   spec file = sheet.read(text)
 
   require at < file.rows.size and column < file.headings.size
-  require file.headings[column] != "name" and file.headings[column] != "shift"
+  require holds_breaks(file.headings[column])
   require file.rows[at].cells[column] != ""
 
   claim parse_break(file.rows[at].cells[column]) is some((written, _))
@@ -59,16 +59,32 @@ spec fn matches_shift_cells(shift: Shift, file: Sheet, row: Row, day: Span) -> B
     and has_same_clock_times(shift.span, written)
     and day.end - 24 * 60 <= shift.span.start < day.end
     and shift.span.end - shift.span.start <= 24 * 60
+    and matches_available_cell(shift.available, file.cell(row, "available"), shift.span)
 }
 
-// The cells in the row's first `columns` that are filled in, apart from its name and its shift.
+// They last a day at most, so containing the shift settles which day they're on.
+spec fn matches_available_cell(available: Span, cell: Str, shift: Span) -> Bool {
+  if cell == "" { return available == shift }
+
+  clock.parse_span(cell) is some(written)
+    and has_same_clock_times(available, written)
+    and available.start <= shift.start
+    and shift.end <= available.end
+    and available.end - available.start <= 24 * 60
+}
+
+spec fn holds_breaks(heading: Str) -> Bool {
+  heading != "name" and heading != "shift" and heading != "available"
+}
+
+// The cells in the row's first `columns` that hold breaks, and are filled in.
 spec fn break_cells(file: Sheet, row: Row, columns: Int) -> [Text] {
   if columns <= 0 { return [] }
 
   earlier = break_cells(file, row, columns - 1)
   cell = row.cells.get(columns - 1) else return earlier
   heading = file.headings.get(columns - 1) else return earlier
-  if heading == "name" or heading == "shift" or cell == "" { earlier } else { earlier + [cell] }
+  if holds_breaks(heading) and cell != "" { earlier + [cell] } else { earlier }
 }
 
 spec fn matches_break_cells(shift: Shift, cells: [Text]) -> Bool {

@@ -39,7 +39,12 @@ pub fn day(edit rng: Rng) -> Day {
     span = shift_span(edit rng, hours, grain)
     name = people[rng.below(people.size)]
     if shifts.all(other => other.name != name or is_apart(other.span, span)) {
-      shifts.push(Shift { name, span, breaks: breaks(edit rng, span, hours, grain) })
+      shifts.push(Shift {
+        name,
+        span,
+        available: span,
+        breaks: breaks(edit rng, span, hours, grain),
+      })
     }
   }
 
