@@ -9,7 +9,7 @@ fn lane_for(name: Str, label: Str, window: Span = Span { start: 780, end: 810 })
   expected = forecast.with_needs(List.filled(48, Size(0)))
   pause = Break { label, span: Span { start: 780, end: 795 }, window }
   coverage = Coverage(
-    [Shift { name, span: expected.day, available: expected.day, breaks: [pause] }],
+    [Shift { name, person: name, span: expected.day, available: expected.day, breaks: [pause] }],
     expected,
   )
   move = Move { shift: 0, pause: 0, to: Span { start: 795, end: 810 } }

@@ -20,7 +20,7 @@ fn day_with(needs: [Size], present: [Size]) -> Outlook {
   for at, count in present {
     span = Span { start: 540 + at * 15, end: 555 + at * 15 }
     for _ in 0..count {
-      shifts.push(Shift { name: "someone", span, available: span, breaks: [] })
+      shifts.push(Shift { name: "someone", person: "someone", span, available: span, breaks: [] })
     }
   }
 

@@ -98,7 +98,7 @@ fn random_day(seed: u64, grain: Int) -> model.Day {
       }
     }
 
-    shifts.push(Shift { name: "someone", span, available: span, breaks })
+    shifts.push(Shift { name: "someone", person: "someone", span, available: span, breaks })
   }
 
   needs = List.filled_by(8, at => {

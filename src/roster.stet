@@ -9,8 +9,9 @@ import ./sheet { Mistake, Row, Sheet }
 // The whole break has to fit in `window`. A break that can't be moved is its own window.
 pub data Break { label: Text, span: Span, window: Span }
 
-// Overtime has to fit in `available`. For a shift that can have none, that's its own span.
-pub data Shift { name: Text, span: Span, available: Span, breaks: List<Break> }
+// `person` is the same for every spelling of one name. Overtime has to fit in `available`, which is
+// the shift's own span if it can have none.
+pub data Shift { name: Text, person: Text, span: Span, available: Span, breaks: List<Break> }
 
 // Each shift is taken to start in the 24 hours before the end of `day`. Every column but the name,
 // the shift and the available hours holds breaks, so that a heading that we don't know can't hide
@@ -36,7 +37,7 @@ pub fn read(text: Str, day: Span) -> List<Shift> {
     invariant matches_rows(shifts, file, file.rows[..at], day)
     invariant has_no_double_shift(shifts)
     invariant every earlier in shifts {
-      worked.get(person(earlier.name)) is some(known) and known.has(earlier.span)
+      worked.get(earlier.person) is some(known) and known.has(earlier.span)
     }
 
     var shift = read_shift(row, name_column, shift_column, available_column, day)
@@ -48,7 +49,7 @@ pub fn read(text: Str, day: Span) -> List<Shift> {
       shift.breaks.push(read_break(cell, file.headings[column], shift, row.line))
     }
 
-    edit spans = worked.get_or_insert(person(shift.name), [])
+    edit spans = worked.get_or_insert(shift.person, [])
     if spans.first_where(span => span.overlaps(shift.span)) is some(other) {
       fail Mistake { line: row.line, message: "{shift.name} already works {other}" }
     }
@@ -62,7 +63,7 @@ pub fn read(text: Str, day: Span) -> List<Shift> {
 
 // Who a name stands for. Case, the spacing of its words and characters that can't be seen make no
 // difference, since a shift lead couldn't tell such names apart.
-fn person(name: Str) -> Text {
+fn person_named(name: Str) -> Text {
   var visible = ""
   for char in name.chars {
     if not unicode.is_default_ignorable(char) { visible.push_char(char) }
@@ -80,7 +81,8 @@ fn read_shift(
   day: Span,
 ) -> Shift {
   name = row.cells[name_column]
-  if person(name).is_empty() {
+  person = person_named(name)
+  if person.is_empty() {
     fail Mistake { line: row.line, message: "the name is missing" }
   }
 
@@ -94,7 +96,7 @@ fn read_shift(
     span
   }
 
-  Shift { name, span, available, breaks: [] }
+  Shift { name, person, span, available, breaks: [] }
 }
 
 fn read_available(cell: Str, shift: Span, line: Int) -> Span {

@@ -16,7 +16,7 @@ test "every other column holds breaks, which may have windows" {
   ]
 
   expect read(text, whole_day)
-    == [Shift { name: "Ana", span: hours(9, 17), available: hours(9, 17), breaks }]
+    == [Shift { name: "Ana", person: "ana", span: hours(9, 17), available: hours(9, 17), breaks }]
 }
 
 test "a roster may be empty, and a person may work a split shift" {

@@ -7,7 +7,7 @@ pub proof fn nobody_is_counted_twice(text: Str, day: Span, minute: Int) {
     every at, shift in shifts {
       every before in 0..at {
         if coverage.is_on_duty(shift, minute) and coverage.is_on_duty(shifts[before], minute) {
-          person(shift.name) != person(shifts[before].name)
+          person_named(shift.name) != person_named(shifts[before].name)
         }
       }
     }
@@ -17,7 +17,7 @@ pub proof fn nobody_is_counted_twice(text: Str, day: Span, minute: Int) {
 spec fn has_no_double_shift(shifts: [Shift]) -> Bool {
   every at, shift in shifts {
     every before in 0..at {
-      person(shifts[before].name) != person(shift.name) or is_apart(shifts[before].span, shift.span)
+      shifts[before].person != shift.person or is_apart(shifts[before].span, shift.span)
     }
   }
 }
@@ -55,6 +55,7 @@ spec fn matches_rows(shifts: [Shift], file: Sheet, rows: [Row], day: Span) -> Bo
 
 spec fn matches_shift_cells(shift: Shift, file: Sheet, row: Row, day: Span) -> Bool {
   shift.name == file.cell(row, "name")
+    and shift.person == person_named(shift.name)
     and clock.parse_span(file.cell(row, "shift")) is some(written)
     and has_same_clock_times(shift.span, written)
     and day.end - 24 * 60 <= shift.span.start < day.end

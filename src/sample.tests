@@ -41,6 +41,7 @@ pub fn day(edit rng: Rng) -> Day {
     if shifts.all(other => other.name != name or is_apart(other.span, span)) {
       shifts.push(Shift {
         name,
+        person: name,
         span,
         available: span,
         breaks: breaks(edit rng, span, hours, grain),

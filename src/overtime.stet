@@ -1,0 +1,130 @@
+// Suggests whom to ask to stay on or come early, one block of time after another.
+import ./clock { Span }
+import ./coverage { Coverage }
+import ./roster { Shift }
+
+const block_minutes = 15
+
+// In minutes: the overtime in all, and one person's shifts and overtime together.
+pub data Limits { budget: Size, longest_day: Size }
+
+pub table Side | label: Str {
+  early        | "come early"
+  late         | "stay on"
+}
+
+// The time that's added at one end of a shift. `shift` is a position in the roster.
+pub data Request { shift: Size, side: Side, span: Span }
+
+// One end of a shift, which is rostered for `time`, and the blocks that have been added there.
+data End { shift: Size, side: Side, time: Int, blocks: Size }
+
+// One person's shifts and blocks.
+data Workday { spans: List<Span> = [], has_overtime: Bool = false }
+
+// `end` is a position among the ends.
+data Candidate { end: Size, relief: Int, has_overtime: Bool }
+
+// Returns the requests for the shortage in `coverage`, by their starts and then by their rows.
+pub fn suggest(coverage: Coverage, limits: Limits) -> List<Request> {
+  (shifts, day) = (coverage.shifts, coverage.day)
+  var ends = ends_of(shifts), workdays = workdays_of(shifts)
+  var lacking = coverage.minutes.map(minute => minute.shortage())
+
+  for _ in 0..limits.budget / block_minutes {
+    at = best_end(coverage, limits, ends, workdays, lacking) else break
+    block = ends[at].next_block()
+    ends[at].blocks += 1
+
+    edit workday = workdays[shifts[ends[at].shift].person]
+    workday.spans.push(block)
+    workday.has_overtime = true
+    for time in block.start..block.end {
+      if lacking[time - day.start] > 0 { lacking[time - day.start] -= 1 }
+    }
+  }
+
+  ends
+    .filter(end => end.blocks > 0)
+    .map(end => end.request())
+    .sorted_by(request => request.span.start)
+}
+
+// Returns the roster with each request as one more shift of its person's, which has no breaks.
+pub fn apply(shifts: [Shift], requests: [Request]) -> List<Shift> {
+  shifts
+    + requests.map(request => Shift { ..shifts[request.shift], span: request.span, breaks: [] })
+}
+
+// They're by row and then by time, which is the order that settles a tie.
+fn ends_of(shifts: [Shift]) -> List<End> {
+  var ends = List<End>()
+  for at, shift in shifts {
+    ends.push(End { shift: at, side: :early, time: shift.span.start, blocks: 0 })
+    ends.push(End { shift: at, side: :late, time: shift.span.end, blocks: 0 })
+  }
+
+  ends
+}
+
+fn workdays_of(shifts: [Shift]) -> Map<Text, Workday> {
+  var workdays = Map<Text, Workday>()
+  for shift in shifts {
+    workdays.get_or_insert(shift.person, Workday {}).spans.push(shift.span)
+  }
+
+  workdays
+}
+
+// The position of the end that gets the next block. `lacking` is the shortage that's left in each
+// minute of the day.
+fn best_end(
+  coverage: Coverage,
+  limits: Limits,
+  ends: [End],
+  workdays: Map<Text, Workday>,
+  lacking: [Int],
+) -> Size? {
+  day = coverage.day
+  var best: Candidate? = none
+  for at, end in ends {
+    shift = coverage.shifts[end.shift]
+    block = end.next_block()
+    if not shift.available.contains(block) or not day.contains(block) { continue }
+
+    workday = workdays[shift.person]
+    relief = lacking[block.start - day.start..block.end - day.start].sum()
+    candidate = Candidate { end: at, relief, has_overtime: workday.has_overtime }
+    if candidate.beats(best) and workday.has_room_for(block, limits) { best = candidate }
+  }
+
+  best?.end
+}
+
+fn Candidate.beats(self, rival: Candidate?) -> Bool {
+  other = rival else return @relief > 0
+  @relief > other.relief or (@relief == other.relief and @has_overtime and not other.has_overtime)
+}
+
+fn Workday.has_room_for(self, block: Span, limits: Limits) -> Bool {
+  @spans.sum(span => span.length()) + block.length() <= limits.longest_day
+    and not @spans.any(span => span.overlaps(block))
+}
+
+fn End.next_block(self) -> Span {
+  start = match @side {
+    :early => @time - (@blocks + 1) * block_minutes
+    :late => @time + @blocks * block_minutes
+  }
+
+  Span { start, end: start + block_minutes }
+}
+
+fn End.request(self) -> Request {
+  span = match @side {
+    :early => Span { start: @time - @blocks * block_minutes, end: @time }
+    :late => Span { start: @time, end: @time + @blocks * block_minutes }
+  }
+
+  Request { shift: @shift, side: @side, span }
+}

@@ -1,0 +1,79 @@
+import ./forecast
+
+// The day starts at 09:00. Each row has a name, a shift, its available hours and maybe a break.
+fn suggested(
+  needs: [Size],
+  rows: [Str],
+  budget: Size = 600,
+  longest_day: Size = 600,
+) -> List<Text> {
+  expected = forecast.with_needs(needs)
+  shifts = roster.read("name,shift,available,break\n{rows.join("\n")}\n", expected.day)
+  suggest(Coverage(shifts, expected), Limits { budget, longest_day })
+    .map(request => "{shifts[request.shift].name} {request.side.label} {request.span}")
+}
+
+const ana = "Ana,8:00-9:00,8:00-12:00"
+const bo = "Bo,8:00-9:00,8:00-12:00"
+
+test "blocks join either end of a shift, also off the edges of quarters" {
+  expect suggested([1, 1, 1, 1], ["Ana,9:20-9:27,8:00-12:00"])
+    == ["Ana come early 09:05–09:20", "Ana stay on 09:27–09:57"]
+}
+
+test "a whole block has to fit the available hours, the forecast and the budget" {
+  expect suggested([1, 1], ["Ana,8:00-9:00,"]).is_empty()
+  expect suggested([1, 1], ["Ana,8:00-9:00,8:00-9:29"]) == ["Ana stay on 09:00–09:15"]
+  expect suggested([1, 1], ["Ana,8:00-9:01,8:00-12:00"]) == ["Ana stay on 09:01–09:16"]
+  expect suggested([1, 1], ["Ana,8:00-8:59,8:00-12:00"]).is_empty()
+  expect suggested([1, 1], [ana], budget: 30) == ["Ana stay on 09:00–09:30"]
+  expect suggested([1, 1], [ana], budget: 29) == ["Ana stay on 09:00–09:15"]
+  expect suggested([1, 1], [ana], budget: 14).is_empty()
+}
+
+test "a person's day has all their shifts, with the breaks, and all their overtime" {
+  rows = ["Ana,8:00-9:00,8:00-12:00,8:10-8:40", "ANA,4:00-5:00"]
+  expect suggested([1, 1], rows, longest_day: 150) == ["Ana stay on 09:00–09:30"]
+  expect suggested([1, 1], rows, longest_day: 149) == ["Ana stay on 09:00–09:15"]
+  expect suggested([1, 1], rows + [bo], longest_day: 119) == ["Bo stay on 09:00–09:30"]
+}
+
+test "a block may touch its person's other shifts and overtime, but not overlap them" {
+  expect suggested([2, 2], [ana, "ana,9:15-9:30"]) == ["Ana stay on 09:00–09:15"]
+  expect suggested([2, 2], [ana, "ana,9:14-9:30,,9:14-9:20"]).is_empty()
+  expect suggested([2, 2, 0], ["ana,9:30-10:00,9:15-12:00", ana])
+    == ["Ana stay on 09:00–09:15", "ana come early 09:15–09:30"]
+  expect suggested([2, 2], [ana, "ana,9:29-10:00,8:00-12:00"]) == ["Ana stay on 09:00–09:15"]
+}
+
+test "the most relief comes first, and a covered stretch isn't bridged" {
+  expect suggested([1, 0, 2, 0], [ana, "Bo,9:45-12:00,8:00-12:00"], budget: 15)
+    == ["Bo come early 09:30–09:45"]
+  expect suggested([1, 0, 2], [ana]) == ["Ana stay on 09:00–09:15"]
+  expect suggested([1], [ana, "Bo,9:01-9:15"]) == ["Ana stay on 09:00–09:15"]
+}
+
+test "a tie goes to a person who has overtime, then to the first row, then to the earlier time" {
+  rows = ["Cy,9:45-12:00,8:00-12:00", "Ana,9:45-12:00,8:00-12:00", ana]
+  expect suggested([2, 0, 1, 0], rows) == ["Ana stay on 09:00–09:15", "Ana come early 09:30–09:45"]
+  expect suggested([1], [bo, ana]) == ["Bo stay on 09:00–09:15"]
+  expect suggested([1, 1, 1], ["Ana,9:15-9:30,8:00-12:00"], budget: 15)
+    == ["Ana come early 09:00–09:15"]
+}
+
+// Cy's block comes first, by its row. The other two would be enough without it.
+test "a block stays even if later ones make it needless" {
+  rows = ["Cy,9:20-9:21,9:05-9:21", "Ana,8:00-9:00,8:00-9:15", "Bo,9:30-12:00,9:15-12:00"]
+  expect suggested([1, 1, 0], rows)
+    == ["Ana stay on 09:00–09:15", "Cy come early 09:05–09:20", "Bo come early 09:15–09:30"]
+}
+
+test "requests that start together are in the roster's order" {
+  expect suggested([2, 1], ["Cy,9:15-9:20,8:00-9:20", ana])
+    == ["Cy come early 09:00–09:15", "Ana stay on 09:00–09:30"]
+}
+
+test "a shift that starts as the forecast ends is the day before's, so it can't come early" {
+  expect suggested([1], ["Ana,9:15-12:00,8:00-12:00"]).is_empty()
+  expect suggested([1, 0], ["Ana,9:15-12:00,8:00-12:00"]) == ["Ana come early 09:00–09:15"]
+}
