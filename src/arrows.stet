@@ -1,13 +1,13 @@
 // Draws each suggested move in a lane of its own, as an arrow from the break's old place to its
 // new.
 import markup
+import ./captions { Caption, left_to_right_mark }
 import ./clock { Span }
 import ./coverage { Coverage }
 import ./moves { Move }
 import ./plot { left, px, right }
 
 pub const lane_height = 46
-const left_to_right_mark = "\u{200e}"
 
 const arrowhead: Html = """
   <marker id='arrowhead' viewBox='0 0 10 10' refX='8' refY='5' markerWidth='5' markerHeight='5' orient='auto'><path class='new' d='M0,0 L10,5 L0,10 z'/></marker>
@@ -28,8 +28,7 @@ pub fn lanes(coverage: Coverage, suggested: [Move], top: F64) -> Html {
 
 fn lane(coverage: Coverage, move: Move, top: F64) -> Html {
   day = coverage.day
-  shift = coverage.shifts[move.shift]
-  pause = shift.breaks[move.pause]
+  pause = coverage.shifts[move.shift].breaks[move.pause]
   (bar_top, bar_bottom) = (top + 24.0, top + 38.0)
 
   window = visible_part(pause.window, day)
@@ -38,9 +37,7 @@ fn lane(coverage: Coverage, move: Move, top: F64) -> Html {
   svg.add(plot.box("new", day, move.to, bar_top, bar_bottom))
   svg.add(plot.box("old", day, from, bar_top, bar_bottom))
   svg.add(arrow(plot.middle_x(day, from), plot.middle_x(day, move.to), bar_top - 1.0))
-
-  details = ", {self_contained(pause.label)}: {pause.span} → {move.to}"
-  svg.add(caption(self_contained(shift.name), details, day, window, bar_bottom - 2.0))
+  svg.add(caption(captions.of_move(coverage.shifts, move), day, window, bar_bottom - 2.0))
   svg
 }
 
@@ -71,7 +68,9 @@ fn arrow(from: F64, to: F64, y: F64) -> Html {
 }
 
 // The caption goes beside the window if there's room, and otherwise at the top of the lane.
-fn caption(name: Str, details: Str, day: Span, window: Span, baseline: F64) -> Html {
+fn caption(words: Caption, day: Span, window: Span, baseline: F64) -> Html {
+  name = self_contained(words.name)
+  details = ", {self_contained(words.label)}: {words.times}"
   size = plot.fitting_size(name + details, 13.0)
   width = size * plot.ems(name + details)
   (before, after) = (px(plot.x(day, window.start) - 10.0), px(plot.x(day, window.end) + 10.0))

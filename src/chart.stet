@@ -1,15 +1,23 @@
 // Draws a day's coverage as SVG.
 import markup
 import ./arrows
+import ./clock
 import ./coverage { Coverage, Quarter }
 import ./erlang { Target }
 import ./moves { Move }
+import ./overtime { Plan }
 import ./plot { Panel, left, right, width }
 
 const style: Html = embed "style.html"
 
-// A day's coverage, and what it would be `after` all the suggested moves.
-pub data Outlook { coverage: Coverage, suggested: List<Move>, after: Coverage }
+// A day's coverage, and what it would be `after` all the suggested moves. There's a plan for
+// `overtime` if there's a budget for it.
+pub data Outlook {
+  coverage: Coverage,
+  suggested: List<Move>,
+  after: Coverage,
+  overtime: Plan? = none,
+}
 
 pub fn draw(title: Str, target: Target, outlook: Outlook) -> Text {
   coverage = outlook.coverage
@@ -50,9 +58,8 @@ fn describe_shortages(coverage: Coverage) -> Text {
 }
 
 fn missing_hours(coverage: Coverage) -> Text {
-  minutes = coverage.minutes.sum(minute => minute.shortage())
-  hours = (F64(minutes) / 60.0).to_fixed(2).without_trailing_zeros()
-  if minutes == 60 { "1 agent-hour" } else { "{hours} agent-hours" }
+  minutes = coverage.missing_minutes()
+  if minutes == 60 { "1 agent-hour" } else { "{clock.hours_text(minutes)} agent-hours" }
 }
 
 fn calls_panel(coverage: Coverage, top: F64, bottom: F64) -> Html {

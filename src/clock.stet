@@ -31,6 +31,11 @@ pub fn time_text(minute: Int) -> Text {
   "{(of_day / 60).zero_pad(2)}:{(of_day % 60).zero_pad(2)}"
 }
 
+// A number of minutes as hours, to two places.
+pub fn hours_text(minutes: Int) -> Text {
+  (F64(minutes) / 60.0).to_fixed(2).without_trailing_zeros()
+}
+
 // Reads a time from 0:00 to 24:00.
 pub fn parse_time(text: Str) -> Int? {
   (hour_text, some(minute_text)) = unicode.trim(text).cut(':') else return none

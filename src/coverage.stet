@@ -76,6 +76,9 @@ pub fn Coverage.new(take shifts: List<Shift>, expected: Forecast) -> Coverage {
   Coverage { day, shifts, quarters, minutes }
 }
 
+// The minutes' shortages, added up.
+pub fn Coverage.missing_minutes(self) -> Int { @minutes.sum(minute => minute.shortage()) }
+
 fn fewest_on_duty(minutes: [Minute], day: Span, span: Span) -> Size {
   claim every time in span.start..span.end { result <= minutes[time - day.start].on_duty }
   claim any time in span.start..span.end { result == minutes[time - day.start].on_duty }

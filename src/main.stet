@@ -1,4 +1,5 @@
-// The command: it reads a forecast and a roster, and prints or saves their chart.
+// The command: it reads a forecast and a roster, and prints or saves their chart, or lists its
+// suggestions.
 import cli
 import io
 import system
@@ -6,11 +7,15 @@ import ./chart
 import ./coverage { Coverage }
 import ./erlang
 import ./forecast
+import ./listing
 import ./moves
+import ./overtime
 import ./roster
 import ./sheet { Mistake }
 
 type MoveCount = Int where 0 <= it <= 20  // The spec asks for a few.
+type Budget = Duration where 0s <= it <= 100h, "must be from 0 to 100h"
+type DayLength = Duration where 0s < it <= 24h, "must be above 0 and at most 24h"
 
 // Draws a day's calls against the staff on duty, as SVG.
 data Options {
@@ -21,6 +26,9 @@ data Options {
   target: erlang.Percent,  // the percentage of calls to answer in time, such as 80
   wait: erlang.WaitTime,  // how soon those calls have to be answered, such as 20s
   max_moves: MoveCount = 5,  // the most break moves to suggest
+  budget: Budget = 0s,  // the most overtime to suggest in all, up to 100h
+  longest_day: DayLength = 10h,  // the most that a person's shifts and overtime may add up to
+  list: Bool,  // print the suggestions as text instead of the chart
   title: Text = "Calls against staff on duty",  // the chart's heading
   out: cli.File?,  // save the chart here instead of printing it
 }
@@ -32,6 +40,8 @@ Options is cli.Cli {
   target as "--target PERCENT",
   wait as "--within TIME",
   max_moves as "--moves N",
+  budget as "--overtime TIME",
+  longest_day as "--longest TIME",
   out as "-o --out FILE"
 }
 
@@ -58,6 +68,21 @@ fn not_written(error: io.Error) -> Failure {
   Failure { exit_code: 3, message: "couldn't write the chart: {error}" }
 }
 
+fn plan_overtime(
+  options: Options,
+  after_moves: Coverage,
+  expected: forecast.Forecast,
+) -> overtime.Plan? {
+  if options.budget == 0s { return none }
+
+  limits = overtime.Limits { budget: options.budget / 1m, longest_day: options.longest_day / 1m }
+  requests = overtime.suggest(after_moves, limits)
+  overtime.Plan {
+    requests,
+    after: Coverage(overtime.apply(after_moves.shifts, requests), expected),
+  }
+}
+
 fn run(options: Options) {
   out = options.out?.path()
   target = erlang.Target { percent: options.target, wait: options.wait, handling: options.handling }
@@ -70,8 +95,20 @@ fn run(options: Options) {
   coverage = Coverage(shifts, expected)
   suggested = moves.suggest(coverage, options.max_moves)
   after = Coverage(moves.apply(coverage.shifts, suggested), expected)
-  svg = chart.draw(options.title, target, chart.Outlook { coverage, suggested, after })
-  io.save_or_print(out, add => add(svg)) catch e { fail not_written(e) }
+  plan = plan_overtime(options, after, expected)
+  outlook = chart.Outlook { coverage, suggested, after, overtime: plan }
+
+  // The chart comes first, so that nothing is printed if it can't be saved.
+  if out is not none or not options.list {
+    svg = chart.draw(options.title, target, outlook)
+    io.save_or_print(out, add => add(svg)) catch e { fail not_written(e) }
+  }
+
+  if options.list {
+    io.write_stdout(listing.write(outlook)) catch e {
+      fail Failure { exit_code: 3, message: "couldn't write the list: {e}" }
+    }
+  }
 }
 
 fn main() -> u8 {

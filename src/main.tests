@@ -507,3 +507,139 @@ test "two moves take turns with one spare agent, past midnight" with scenarios {
     after: "0",
   })
 }
+
+// Runs the command with --list. The files are given without their headings.
+fn listed(calls: Str, shifts: [Str], options: Str) -> CommandResult {
+  write_file("calls.csv", "time,calls\n{calls}\n")
+  write_file("roster.csv", "name,shift,available,break\n{shifts.join("\n")}\n")
+  run_command(
+    "calls.csv roster.csv --handling 270s --target 80 --within 20s --list {options}".trim()
+  )
+}
+
+fn expect_list(calls: Str, shifts: [Str], options: Str, lines: [Str]) {
+  with_tool(() => {
+    expect listed(calls, shifts, options) == CommandResult { stdout: "{lines.join("\n")}\n" }
+  })
+}
+
+const uneven_calls = "10:00,1\n10:15,0.5\n10:30,1\n10:45,1"
+
+const uneven_shifts = [
+  "Ana,08:00-16:00,,10:00-10:15 (10:00-10:30)",
+  "Cy,08:00-10:00,08:00-12:00,",
+  "Ben,08:00-10:30,08:00-12:00,",
+]
+
+test "overtime stays within a budget that isn't a whole number of blocks" with scenarios {
+  calls = "16:00,3\n16:15,1\n16:30,1\n16:45,1\n17:00,1"
+  shifts = [
+    "Ana,08:00-16:00,", "Eve,17:00-22:00,16:00-22:00", "Ben,08:00-16:00,08:00-16:30",
+    "Cy,08:00-16:00,08:00-18:00", "Dee,12:00-20:00,",
+  ]
+  expect_list(calls, shifts, "--overtime 70m", [
+    "Ben, stay on: 16:00–16:30",
+    "Eve, come early: 16:30–17:00",
+    "Agent-hours: 1.25 short, 1.25 after moves, 0.25 after 1 of overtime",
+  ])
+}
+
+test "overtime is for the shortage that the moves leave" with scenarios {
+  expect_list(uneven_calls, uneven_shifts, "--overtime 2h --out day.svg", [
+    "Ana, break: 10:00–10:15 → 10:15–10:30",
+    "Ben, stay on: 10:30–11:00",
+    "Agent-hours: 0.75 short, 0.5 after moves, 0 after 0.5 of overtime",
+  ])
+}
+
+test "without a budget, the list has the moves and still ends with the hours" with scenarios {
+  expect_list(uneven_calls, uneven_shifts, "", [
+    "Ana, break: 10:00–10:15 → 10:15–10:30",
+    "Agent-hours: 0.75 short, 0.5 after moves, 0.5 after 0 of overtime",
+  ])
+}
+
+test "overtime doesn't run into a shift under another spelling of the name" with scenarios {
+  calls = "12:00,1\n12:15,1"
+  shifts = ["Ana,08:00-12:00,08:00-14:00", "ANA,12:20-16:00,11:00-16:00"]
+  expect_list(calls, shifts, "--overtime 2h", [
+    "Ana, stay on: 12:00–12:15",
+    "Agent-hours: 0.83 short, 0.83 after moves, 0.58 after 0.25 of overtime",
+  ])
+}
+
+test "--longest counts all of a person's shifts" with scenarios {
+  calls = "16:30,3\n16:45,3\n17:00,3\n17:15,3"
+  shifts = [
+    "Ana,06:00-11:00,", "Ben,08:00-16:30,08:00-18:00", "Ana,12:00-16:30,12:00-18:00",
+    "Cy,06:00-16:30,06:00-18:00",
+  ]
+  expect_list(calls, shifts, "--overtime 100h --longest 9h45m", [
+    "Ben, stay on: 16:30–17:30",
+    "Ana, stay on: 16:30–16:45",
+    "Agent-hours: 3 short, 3 after moves, 1.75 after 1.25 of overtime",
+  ])
+}
+
+test "overtime runs past midnight, and off the edges of quarters" with scenarios {
+  calls = "23:30,0.5\n23:45,0.5\n00:00,0.5\n00:15,0.5\n00:30,0.5\n00:45,0.5"
+  shifts = ["Ben,00:10-00:20,23:55-02:00", "Ana,16:00-23:40,16:00-00:05"]
+  expect_list(calls, shifts, "--overtime 4h", [
+    "Ana, stay on: 23:40–23:55",
+    "Ben, come early: 23:55–00:10",
+    "Ben, stay on: 00:20–00:50",
+    "Agent-hours: 1.17 short, 1.17 after moves, 0.17 after 1 of overtime",
+  ])
+}
+
+test "a day is ten hours at most by default, and a covered quarter isn't bridged" with scenarios {
+  calls = "16:00,0\n16:15,0.5\n16:30,0.5\n16:45,0.5\n17:00,0.5"
+  shifts = ["Ana,08:00-16:00,08:00-18:00", "Ben,17:00-02:30,16:00-02:30"]
+  expect_list(calls, shifts, "--overtime 4h", [
+    "Ben, come early: 16:30–17:00",
+    "Agent-hours: 0.75 short, 0.75 after moves, 0.25 after 0.5 of overtime",
+  ])
+}
+
+test "available hours that miss their shift are reported with their line" with scenarios {
+  shifts = ["Ana,08:00-16:00,08:00-16:00", "Ben,08:00-16:00,16:00-18:00"]
+  with_tool(() => {
+    expect listed("16:00,1", shifts, "--overtime 1h") == refusal(
+      1,
+      "roster.csv:3: the available hours 16:00–18:00 don't contain the shift 08:00–16:00",
+    )
+  })
+}
+
+test "with --list, --out saves the same chart, and nothing is printed if it can't" with scenarios {
+  with_tool(() => {
+    command = "calls.csv roster.csv {target} --overtime 1h"
+    expect run_command("{command} --list -o day.svg") == run_command("{command} --list")
+    expect read_file("day.svg") == run_command(command).stdout
+    expect run_command("{command} --list -o x/day.svg")
+      == refusal(3, "couldn't write the chart: \"x/day.svg\": no such file or folder")
+  })
+}
+
+test "a budget or a longest day that's out of range is refused" with scenarios {
+  (option, message) = each(
+    ("--overtime 100h1s", "--overtime: must be from 0 to 100h"),
+    ("--overtime=-1h", "--overtime has to be a length of time"),
+    ("--longest 0", "--longest: must be above 0 and at most 24h"),
+    ("--longest 24h1s", "--longest: must be above 0 and at most 24h"),
+  )
+
+  with_tool(() => {
+    result = run_command("calls.csv roster.csv {target} {option}")
+    expect result.exit_code == 2 and result.stdout == ""
+    expect result.stderr.contains(message)
+  })
+}
+
+test "a limit that's a second short of a block doesn't allow it" with scenarios {
+  options =
+    each("--overtime 14m59s", "--overtime 1h --longest 8h14m59s", "--overtime 0 --longest 24h")
+  expect_list("16:00,0.5", ["Ana,08:00-16:00,08:00-18:00"], options, [
+    "Agent-hours: 0.25 short, 0.25 after moves, 0.25 after 0 of overtime",
+  ])
+}

@@ -38,3 +38,9 @@ expect_text err 'no such file or folder'
 
 expect_exit 0 "$PROGRAM" --help
 expect_text out usage
+
+# The list is lost on a full disk.
+code=0
+"$PROGRAM" calls.csv roster.csv "$@" --list > /dev/full 2> err || code=$?
+[ "$code" = 3 ]
+expect_text err "couldn't write the list"
