@@ -643,3 +643,51 @@ test "a limit that's a second short of a block doesn't allow it" with scenarios 
     "Agent-hours: 0.25 short, 0.25 after moves, 0.25 after 0 of overtime",
   ])
 }
+
+// A made-up day with available hours, and the model's suggestions for it.
+data Offered { day: model.Day, moved: List<moves.Move>, requests: List<overtime.Request> }
+
+// Writes such a day's files. `check` also gets the command line, which has a budget above 0.
+fn with_offered_day(seed: u64, check: fn(Offered, Str)) {
+  var rng = random.new(seed)
+  (day, limits) = (sample.day_with_offers(edit rng), sample.limits(edit rng))
+  max_moves = [0, 1, 5, 20][rng.below(4)]
+  moved = day.best_moves(max_moves)
+  with_tool(() => {
+    write_file("calls.csv", sample.file(edit rng, sample.calls_table(edit rng, day)).text)
+    write_file("roster.csv", sample.file(edit rng, sample.roster_table(edit rng, day)).text)
+    options = "--moves {max_moves} --longest {limits.longest_day}m --overtime {limits.budget}m"
+    check(
+      Offered { day, moved, requests: day.best_requests(moved, limits) },
+      "calls.csv roster.csv {sample.target} {options}",
+    )
+  })
+}
+
+fn request_caption(day: model.Day, request: overtime.Request) -> Text {
+  shift = day.shifts[request.shift]
+  words = if request.span.start < shift.span.start { "come early" } else { "stay on" }
+  "{shift.name}, {words}: {sample.shown_span(request.span)}"
+}
+
+fn hours_in(minutes: [Int]) -> Text { agent_hours(minutes).cut(' ').0 }
+
+test "from the two files, the list gives the model's moves, requests and hours" (seed: u64)
+    with scenarios {
+  with_offered_day(seed, (offered, command) => {
+    Offered { day, moved, requests } = offered
+    var lines = moved.map(move => {
+      shift = day.shifts[move.shift]
+      pause = shift.breaks[move.pause]
+      "{shift.name}, {pause.label}: {sample.shown_span(pause.span)} → {sample.shown_span(move.to)}"
+    })
+
+    lines.append(requests.map(request => request_caption(day, request)))
+    lines.push(
+      "Agent-hours: {hours_in(day.minute_shortages([]))} short, {hours_in(day.minute_shortages(moved))} after moves,"
+        + " {hours_in(day.minute_shortages(moved, requests))} after {hours_in(requests.map(request => request.span.length()))} of overtime\n"
+    )
+
+    expect run_command("{command} --list") == CommandResult { stdout: lines.join("\n") }
+  })
+}

@@ -2,6 +2,7 @@
 // only record types from the code that it checks.
 import ./clock { Span }
 import ./moves { Move }
+import ./overtime { Limits, Request, Side }
 import ./roster { Shift }
 
 // The first quarter begins at `start`, and there's a need for each.
@@ -34,20 +35,35 @@ fn Day.shifts_after(self, taken: [Move]) -> List<Shift> {
   shifts
 }
 
-// The agents who are present in each quarter after these moves.
-pub fn Day.headcounts(self, taken: [Move]) -> List<Int> {
-  shifts = @shifts_after(taken)
+// A request moves one end of its shift.
+pub fn Day.shifts_with(self, taken: [Move], requests: [Request]) -> List<Shift> {
+  var shifts = @shifts_after(taken)
+  for request in requests {
+    shifts[request.shift].span = joined(shifts[request.shift].span, request.span)
+  }
+
+  shifts
+}
+
+fn joined(a: Span, b: Span) -> Span {
+  expect a.end == b.start or b.end == a.start
+  Span { start: min(a.start, b.start), end: max(a.end, b.end) }
+}
+
+// The agents who are present in each quarter after these moves and requests.
+pub fn Day.headcounts(self, taken: [Move], requests: [Request] = []) -> List<Int> {
+  shifts = @shifts_with(taken, requests)
   List.filled_by(@needs.size, at => present(shifts, @start + 15 * at))
 }
 
-// The agents on duty minus those needed, in each minute after these moves.
-fn Day.minute_gaps(self, taken: [Move]) -> List<Int> {
-  shifts = @shifts_after(taken)
+// The agents on duty minus those needed, in each minute after these moves and requests.
+fn Day.minute_gaps(self, taken: [Move], requests: [Request] = []) -> List<Int> {
+  shifts = @shifts_with(taken, requests)
   List.filled_by(15 * @needs.size, at => on_duty(shifts, @start + at) - @needs[at / 15])
 }
 
-pub fn Day.minute_shortages(self, taken: [Move]) -> List<Int> {
-  @minute_gaps(taken).map(gap => max(-gap, 0))
+pub fn Day.minute_shortages(self, taken: [Move], requests: [Request] = []) -> List<Int> {
+  @minute_gaps(taken, requests).map(gap => max(-gap, 0))
 }
 
 // Every legal place for every break, in the roster's order and then from early to late.
@@ -113,4 +129,68 @@ pub fn Day.best_moves(self, limit: Int) -> List<Move> {
   }
 
   chosen
+}
+
+// The shifts of the person in this row. The samples' spellings of a name differ only in case.
+pub fn own_shifts(shifts: [Shift], row: Int) -> List<Shift> {
+  shifts.filter(shift => shift.name.equals_no_case_ascii(shifts[row].name))
+}
+
+pub fn minutes_in(shifts: [Shift]) -> Int { shifts.sum(shift => shift.span.end - shift.span.start) }
+
+// The blocks of overtime after these moves, in the order that they're chosen.
+pub fn Day.best_blocks(self, taken: [Move], limits: Limits) -> List<Request> {
+  var chosen = List<Request>()
+  while 15 * (chosen.size + 1) <= limits.budget {
+    shifts = @shifts_with(taken, chosen)
+    var options = List<((Int, Bool, Int, Int), Request)>()
+    for row, shift in shifts {
+      own = own_shifts(shifts, row)
+      is_new = minutes_in(own) == minutes_in(own_shifts(@shifts, row))
+      for (side, start) in [(Side.late, shift.span.end), (Side.early, shift.span.start - 15)] {
+        minutes = List.filled_by(15, at => start + at)
+        is_allowed = minutes_in(own) + 15 <= limits.longest_day and minutes.all(minute => {
+          shift.available.start <= minute < shift.available.end
+            and @start <= minute < @end()
+            and not own.any(other => other.span.start <= minute < other.span.end)
+        })
+
+        if not is_allowed { continue }
+        relief =
+          minutes.sum(minute => max(@needs[(minute - @start) / 15] - on_duty(shifts, minute), 0))
+        block = Request { shift: row, side, span: Span { start, end: start + 15 } }
+        if relief > 0 { options.push(((-relief, is_new, row, start), block)) }
+      }
+    }
+
+    winner = options.min_by(option => option.0) else break
+    chosen.push(winner.1)
+  }
+
+  chosen
+}
+
+// What those blocks add at each end of each shift.
+pub fn Day.best_requests(self, taken: [Move], limits: Limits) -> List<Request> {
+  var requests = List<Request>()
+  for row, shift in @shifts_with(taken, @best_blocks(taken, limits)) {
+    (now, was) = (shift.span, @shifts[row].span)
+    if now.start < was.start {
+      requests.push(Request {
+        shift: row,
+        side: :early,
+        span: Span { start: now.start, end: was.start },
+      })
+    }
+
+    if now.end > was.end {
+      requests.push(Request {
+        shift: row,
+        side: :late,
+        span: Span { start: was.end, end: now.end },
+      })
+    }
+  }
+
+  requests.sorted_by(request => (request.span.start, request.shift))
 }

@@ -1,4 +1,9 @@
+import random
+import ./erlang
 import ./forecast
+import ./model
+import ./moves
+import ./sample
 
 // The day starts at 09:00. Each row has a name, a shift, its available hours and maybe a break.
 fn suggested(
@@ -76,4 +81,34 @@ test "requests that start together are in the roster's order" {
 test "a shift that starts as the forecast ends is the day before's, so it can't come early" {
   expect suggested([1], ["Ana,9:15-12:00,8:00-12:00"]).is_empty()
   expect suggested([1, 0], ["Ana,9:15-12:00,8:00-12:00"]) == ["Ana come early 09:00–09:15"]
+}
+
+// This goes by what would harm the staff or the callers, and not by how blocks are chosen.
+test "no choice of moves and requests overworks anyone or deepens a shortage" (seed: u64) {
+  var rng = random.new(seed)
+  (day, limits) = (sample.day_with_offers(edit rng), sample.limits(edit rng))
+  calls = sample.file(edit rng, sample.calls_table(edit rng, day)).text
+  expected = forecast.read(calls, erlang.Target { percent: 80.0, wait: 20s, handling: 3m })
+  moved = moves.suggest(Coverage(day.shifts, expected), 5)
+  requests = suggest(Coverage(moves.apply(day.shifts, moved), expected), limits)
+
+  taken_moves = moved.filter(_ => rng.chance(0.5))
+  short = day.minute_shortages(taken_moves)
+  for request in requests {
+    minutes = short[request.span.start - day.start..request.span.end - day.start]
+    expect minutes.chunks(15).all(block => block.size == 15 and block.sum() > 0)
+  }
+
+  taken = requests.filter(_ => rng.chance(0.8))
+  (before, after) = (day.minute_shortages([]), day.minute_shortages(taken_moves, taken))
+  for at, shortage in after { expect shortage <= before[at] }
+
+  shifts = day.shifts_with(taken_moves, taken)
+  expect model.minutes_in(shifts) - model.minutes_in(day.shifts) <= limits.budget
+  for request in taken {
+    (shift, own) = (shifts[request.shift], model.own_shifts(shifts, request.shift))
+    expect shift.available.contains(shift.span)
+    expect model.minutes_in(own) <= limits.longest_day
+    expect own.count(other => other.span.overlaps(shift.span)) == 1
+  }
 }

@@ -2,6 +2,7 @@
 import random { Rng }
 import ./clock { Span }
 import ./model { Day }
+import ./overtime { Limits }
 import ./roster { Break, Shift }
 
 // The calls that need 0, 1, 2 … agents for this target. They were worked out apart from this
@@ -54,6 +55,50 @@ pub fn day(edit rng: Rng) -> Day {
   })
 
   Day { start, needs, shifts }
+}
+
+// A day on which many short shifts begin and end, and most of them have hours to spare.
+pub fn day_with_offers(edit rng: Rng) -> Day {
+  base = day(edit rng)
+  (hours, grain) = (base.hours(), [1, 5, 15][rng.below(3)])
+  var shifts = copy base.shifts.first_items(rng.below(6))
+  for _ in 0..rng.below(24) {
+    start = time_between(edit rng, max(hours.start - 60, hours.end - 1440), hours.end - 1, grain)
+    span = Span { start, end: time_between(edit rng, start + grain, start + 120, grain) }
+    person = people[rng.below(people.size)]
+    if shifts.all(other => other.person != person or is_apart(other.span, span)) {
+      name = if rng.chance(0.3) { person.lower_ascii() } else { person }
+      shifts.push(Shift {
+        name,
+        person,
+        span,
+        available: span,
+        breaks: breaks(edit rng, span, span, grain),
+      })
+    }
+  }
+
+  for edit shift in shifts {
+    reach = min([0, 45, 240, 600][rng.below(4)], max(1439 - shift.span.length(), 0) / 2)
+    shift.available = Span {
+      start: shift.span.start - time_between(edit rng, 0, reach, grain),
+      end: time_between(edit rng, shift.span.end, shift.span.end + reach, grain),
+    }
+  }
+
+  needs = List.filled_by(base.needs.size, at => {
+    max(model.present(shifts, base.start + 15 * at) + rng.below(4) - 1, 0)
+  })
+
+  Day { start: base.start, needs, shifts }
+}
+
+// The budget is above 0, and either limit is often reached.
+pub fn limits(edit rng: Rng) -> Limits {
+  Limits {
+    budget: [1 + rng.below(30), 15 + rng.below(60), 6000, 6000][rng.below(4)],
+    longest_day: [1 + rng.below(240), 180, 600, 1440][rng.below(4)],
+  }
 }
 
 fn is_apart(a: Span, b: Span) -> Bool { a.end <= b.start or b.end <= a.start }
@@ -154,6 +199,14 @@ pub fn roster_table(edit rng: Rng, given: Day) -> Table {
     rows.push(cells)
   }
 
+  if given.shifts.any(shift => shift.available != shift.span) {
+    rows[0].push("Available")
+    for at, shift in given.shifts {
+      is_left_empty = shift.available == shift.span and rng.chance(0.7)
+      rows[at + 1].push(if is_left_empty { "" } else { typed_span(edit rng, shift.available) })
+    }
+  }
+
   rows
 }
 
@@ -204,6 +257,30 @@ test "the days often have what's hard to get right" {
   expect days.count(each => each.shifts.any(shift => shift.span.start < 0)) >= 10
   expect days.count(each => each.needs.size == 96) >= 5
   expect days.count(each => each.end() > 1440 and each.best_moves(2).size == 2) >= 15
+}
+
+test "the days with offers often have what's hard to get right" {
+  var with_moves = 0, with_two_rows = 0, past_midnight = 0, at_budget = 0, at_longest = 0
+  for seed in 0..100 {
+    var rng = random.new(seed)
+    (given, bounds) = (day_with_offers(edit rng), limits(edit rng))
+    moves = given.best_moves(2)
+    requests = given.best_requests(moves, bounds)
+    if requests.is_empty() { continue }
+
+    with_moves += Int(not moves.is_empty())
+    with_two_rows += Int(requests.any(a => requests.any(b => {
+      a.shift != b.shift and given.shifts[a.shift].person == given.shifts[b.shift].person
+    })))
+
+    past_midnight += Int(requests.any(request => request.span.end > 1440))
+    at_budget += Int(requests != given.best_requests(moves, Limits { ..bounds, budget: 6000 }))
+    at_longest += Int(
+      requests != given.best_requests(moves, Limits { ..bounds, longest_day: 1440 })
+    )
+  }
+
+  expect [with_moves, with_two_rows, past_midnight, at_budget, at_longest].all(count => count >= 10)
 }
 
 // The mistakes that can be put in a file, each with some words of its report.
