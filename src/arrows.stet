@@ -1,10 +1,11 @@
-// Draws each suggested move in a lane of its own, as an arrow from the break's old place to its
-// new.
+// Draws each suggestion in a lane of its own. A move is an arrow from the break's old place to its
+// new, and a request for overtime is a bar that joins its shift.
 import markup
 import ./captions { Caption, left_to_right_mark }
 import ./clock { Span }
 import ./coverage { Coverage }
 import ./moves { Move }
+import ./overtime { Request }
 import ./plot { left, px, right }
 
 pub const lane_height = 46
@@ -37,7 +38,50 @@ fn lane(coverage: Coverage, move: Move, top: F64) -> Html {
   svg.add(plot.box("new", day, move.to, bar_top, bar_bottom))
   svg.add(plot.box("old", day, from, bar_top, bar_bottom))
   svg.add(arrow(plot.middle_x(day, from), plot.middle_x(day, move.to), bar_top - 1.0))
-  svg.add(caption(captions.of_move(coverage.shifts, move), day, window, bar_bottom - 2.0))
+  svg.add(
+    caption(captions.of_move(coverage.shifts, move), day, window, bar_bottom - 2.0, bar_top - 17.0)
+  )
+  svg
+}
+
+pub fn request_lanes(coverage: Coverage, requests: [Request], top: F64) -> Html {
+  var svg = plot.hour_lines(coverage.day, top, top + F64(requests.size * lane_height))
+  svg.add(plot.legend(top, [
+    :area("available", "Available hours"),
+    :area("shift", "Shift"),
+    :area("added", "Overtime"),
+  ]))
+
+  for at, request in requests {
+    svg.add(request_lane(coverage, request, top + F64(at * lane_height)))
+  }
+
+  svg
+}
+
+fn request_lane(coverage: Coverage, request: Request, top: F64) -> Html {
+  day = coverage.day
+  shift = coverage.shifts[request.shift]
+  (bar_top, bar_bottom) = (top + 24.0, top + 38.0)
+
+  available = visible_part(shift.available, day)
+  var svg = plot.box("available", day, available, bar_top, bar_bottom)
+
+  // A shift may end just as the day begins.
+  if shift.span.overlaps(day) {
+    svg.add(plot.box("shift", day, visible_part(shift.span, day), bar_top, bar_bottom))
+  }
+
+  svg.add(plot.box("added", day, request.span, bar_top, bar_bottom))
+  svg.add(
+    caption(
+      captions.of_request(coverage.shifts, request),
+      day,
+      available,
+      bar_bottom - 2.0,
+      bar_top - 5.0,
+    )
+  )
   svg
 }
 
@@ -54,7 +98,7 @@ fn self_contained(words: Str) -> Text {
   shown + left_to_right_mark
 }
 
-// A break that's worth moving touches the day, though it or its window may stick out.
+// The span has to overlap the day, as a break that's worth moving does, but it may stick out.
 fn visible_part(span: Span, day: Span) -> Span {
   Span { start: max(span.start, day.start), end: min(span.end, day.end) }
 }
@@ -67,8 +111,8 @@ fn arrow(from: F64, to: F64, y: F64) -> Html {
   "<path class='arrow' d='M{tail},{y} Q{bend},{y - 26.0} {tip},{y}'/>\n"
 }
 
-// The caption goes beside the window if there's room, and otherwise at the top of the lane.
-fn caption(words: Caption, day: Span, window: Span, baseline: F64) -> Html {
+// The caption goes beside the window if there's room, and otherwise above it.
+fn caption(words: Caption, day: Span, window: Span, baseline: F64, upper_baseline: F64) -> Html {
   name = self_contained(words.name)
   details = ", {self_contained(words.label)}: {words.times}"
   size = plot.fitting_size(name + details, 13.0)
@@ -79,7 +123,7 @@ fn caption(words: Caption, day: Span, window: Span, baseline: F64) -> Html {
   } else if before - width >= left {
     ("caption end", before, baseline)
   } else {
-    ("caption", left, baseline - 29.0)
+    ("caption", left, upper_baseline)
   }
 
   "<text class='{class}' x='{x}' y='{y}' font-size='{size}'><tspan class='name'>{name}</tspan>{details}</text>\n"

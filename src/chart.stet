@@ -9,6 +9,7 @@ import ./overtime { Plan }
 import ./plot { Panel, left, right, width }
 
 const style: Html = embed "style.html"
+const overtime_style: Html = embed "overtime_style.html"
 
 // A day's coverage, and what it would be `after` all the suggested moves. There's a plan for
 // `overtime` if there's a budget for it.
@@ -21,7 +22,14 @@ pub data Outlook {
 
 pub fn draw(title: Str, target: Target, outlook: Outlook) -> Text {
   coverage = outlook.coverage
-  height = 836 + outlook.suggested.size * arrows.lane_height
+  var height = 836 + outlook.suggested.size * arrows.lane_height
+  var suggestions = moves_panel(outlook, 794.0)
+  if outlook.overtime is some(plan) {
+    suggestions.add(overtime_style)
+    suggestions.add(overtime_panel(outlook, plan, F64(height + 32)))
+    height += 74 + plan.requests.size * arrows.lane_height
+  }
+
   svg: Html = """
     <svg xmlns="http://www.w3.org/2000/svg" width="{width}" height="{height}" viewBox="0 0 {width} {height}">
     <title>{title}</title>
@@ -32,7 +40,7 @@ pub fn draw(title: Str, target: Target, outlook: Outlook) -> Text {
     {calls_panel(coverage, 142.0, 202.0)}
     {agents_panel(outlook, 250.0, 530.0)}
     {gap_panel(coverage, 596.0, 726.0)}
-    {moves_panel(outlook, 794.0)}
+    {suggestions}
     {tooltips(coverage, 142.0, 726.0)}</svg>
 
     """
@@ -78,7 +86,10 @@ fn calls_panel(coverage: Coverage, top: F64, bottom: F64) -> Html {
 fn agents_panel(outlook: Outlook, top: F64, bottom: F64) -> Html {
   day = outlook.coverage.day
   quarters = outlook.coverage.quarters
-  counts = (quarters + outlook.after.quarters).map(quarter => max(quarter.need, quarter.present))
+  with_overtime = changed_by_overtime(outlook)
+  counts = (quarters + outlook.after.quarters + with_overtime).map(
+    quarter => max(quarter.need, quarter.present)
+  )
   most = F64(counts.max() else 0) + 1.0
   step = plot.round_step(most, 10)
   panel = Panel(day, top, bottom, 0.0, most, step)
@@ -98,6 +109,10 @@ fn agents_panel(outlook: Outlook, top: F64, bottom: F64) -> Html {
     }
   }
 
+  for quarter in with_overtime {
+    svg.add(panel.steps("overtime", [(quarter.span, Int(quarter.present))]))
+  }
+
   var keys: List<plot.Key> = [
     :line("need", "Needed"),
     :line("present", "Present"),
@@ -106,9 +121,22 @@ fn agents_panel(outlook: Outlook, top: F64, bottom: F64) -> Html {
   ]
 
   if not outlook.suggested.is_empty() { keys.push(:line("after", "Present after moves")) }
+  if not with_overtime.is_empty() { keys.push(:line("overtime", "Present after overtime")) }
   svg.add(plot.legend(top, keys))
   svg.add(plot.time_labels(day, bottom + 18.0))
   svg
+}
+
+// The quarters in which overtime changes the number present after the moves, with their new
+// numbers.
+fn changed_by_overtime(outlook: Outlook) -> List<Quarter> {
+  plan = outlook.overtime else return []
+  var changed = List<Quarter>()
+  for at, quarter in plan.after.quarters {
+    if quarter.present != outlook.after.quarters[at].present { changed.push(quarter) }
+  }
+
+  changed
 }
 
 // The shortages and surpluses on a scale of their own, since in a large center they're too thin to
@@ -159,6 +187,21 @@ fn moves_panel(outlook: Outlook, top: F64) -> Html {
     {arrows.lanes(outlook.coverage, outlook.suggested, top)}
     <text class='note' x='{left}' y='{note_y}'>{note}</text>
     """
+}
+
+fn overtime_panel(outlook: Outlook, plan: Plan, top: F64) -> Html {
+  var svg: Html = "<text class='heading' x='{left}' y='{top - 12.0}'>Suggested overtime</text>\n"
+  var note = "No overtime is suggested"
+  if not plan.requests.is_empty() {
+    svg.add(arrows.request_lanes(outlook.coverage, plan.requests, top))
+    minutes = plan.minutes_asked()
+    asked = if minutes == 60 { "1 hour" } else { "{clock.hours_text(minutes)} hours" }
+    note = "This asks for {asked} of overtime. With all the suggestions, the shortage left is {missing_hours(plan.after)}."
+  }
+
+  note_y = top + F64(plan.requests.size * arrows.lane_height) + 20.0
+  svg.add("<text class='note' x='{left}' y='{note_y}'>{note}</text>\n")
+  svg
 }
 
 // A clear column over each quarter, which gives its numbers when it's pointed at.

@@ -292,7 +292,7 @@ test "each move has a lane of its own, and a caption clear of its bars" (seed: u
       above = bottom + 10.0
     }
 
-    height = between(svg, "height=\"", "\"").to_float() else panic("that's not a number")
+    height = height_of(svg)
     expect above < height
     expect elements(svg, "text", "note").all(note => number(note, "y") < height)
   })
@@ -690,4 +690,139 @@ test "from the two files, the list gives the model's moves, requests and hours" 
 
     expect run_command("{command} --list") == CommandResult { stdout: lines.join("\n") }
   })
+}
+
+test "the chart marks the numbers after overtime, and has a lane for each suggestion"
+    with scenarios {
+  with_tool(() => {
+    expect listed(uneven_calls, uneven_shifts, "--overtime 2h --out day.svg").exit_code == 0
+    svg = read_file("day.svg") else panic("the chart was saved")
+    (agents, hours) = (picture.panel_of(svg, "Agents"), Span { start: 600, end: 660 })
+    expect picture.steps(agents, "need", hours).map(step => step.1) == [2, 1, 2, 2]
+    expect picture.steps(agents, "present", hours).map(step => step.1) == [1, 2, 1, 1]
+    expect shaded(agents, "shortage", 4) == [(0, 1, 2), (2, 1, 2), (3, 1, 2)]
+    expect picture.steps(agents, "after", hours).map(step => (step.0.start, step.1))
+      == [(600, 2), (615, 1)]
+    expect picture.steps(agents, "overtime", hours).map(step => (step.0.start, step.1))
+      == [(630, 2), (645, 2)]
+
+    expect picture.lanes(picture.panel_of(svg, "Suggested break moves")).size == 1
+    expect picture.request_lanes(svg).size == 1
+    expect elements(svg, "tspan", "name") == [
+      ">Ana</tspan>, break: 10:00–10:15 → 10:15–10:30</text>",
+      ">Ben</tspan>, stay on: 10:30–11:00</text>",
+    ]
+
+    expect svg.contains(
+      ">This asks for 0.5 hours of overtime. With all the suggestions, the shortage left is 0 agent-hours.<"
+    )
+    expect ["overtime", "available", "shift", "added"].flat_map(
+      class => picture.legend_labels(svg, class)
+    ) == ["Present after overtime", "Available hours", "Shift", "Overtime"]
+
+    color = between(between(svg, "\n.overtime \{", "\n"), "stroke: ", ";")
+    for class in ["need", "present", "after"] {
+      expect not between(svg, "\n.{class} \{", "\n").contains(color)
+    }
+  })
+}
+
+// Three agents stay for the last minute of the first quarter and three come for the first minute of
+// the last, so they're all there for most of the one between.
+test "the agents panel has room for a number that overtime takes above all the others"
+    with scenarios {
+  shifts = ["A", "B", "C"].flat_map(name => [
+    "{name}1,09:00-10:14,09:00-10:29",
+    "{name}2,10:31-12:00,10:16-12:00",
+    "{name}3,10:15-10:16",
+    "{name}3,10:29-10:30",
+  ])
+
+  with_tool(() => {
+    expect listed(
+      "10:00,3\n10:15,0\n10:30,3",
+      shifts.map(shift => shift[..]),
+      "--overtime 2h -o day.svg",
+    ).exit_code == 0
+    agents = picture.panel_of(read_file("day.svg") else panic("the chart was saved"), "Agents")
+    expect picture.steps(agents, "overtime", Span { start: 600, end: 645 }).map(step => step.1)
+      == [3, 6, 3]
+  })
+}
+
+test "each request's lane and each mark read back as the model's" (seed: u64) with scenarios {
+  with_offered_day(seed, (offered, command) => {
+    Offered { day, moved, requests } = offered
+    (svg, hours) = (run_command(command).stdout, day.hours())
+
+    agents = picture.panel_of(svg, "Agents")
+    (before, after) = (day.headcounts(moved), day.headcounts(moved, requests))
+    changed = List.filled_by(after.size, at => at).filter(at => after[at] != before[at])
+    expect picture.steps(agents, "overtime", hours)
+      == changed.map(at => (day.quarter(at), after[at]))
+    expect agents.contains(">Present after overtime<") == not changed.is_empty()
+
+    panel = picture.panel_of(svg, "Suggested overtime")
+    lanes = picture.request_lanes(panel)
+    expect lanes.size == requests.size
+    for at, lane in lanes {
+      shift = day.shifts[requests[at].shift]
+      expect picture.span_of(lane.available, hours) == within(shift.available, hours)
+      expect lane.shift.map(bar => picture.span_of(bar, hours))
+        == [shift.span].filter(span => span.end > hours.start).map(span => within(span, hours))
+      expect picture.span_of(lane.added, hours) == requests[at].span
+      expect between(lane.caption, "'name'>", "\n").replace("</tspan>", "").replace("\u{200e}", "")
+        == request_caption(day, requests[at])
+    }
+
+    expect panel.contains(">No overtime is suggested<") == requests.is_empty()
+    if not requests.is_empty() {
+      asked = agent_hours(requests.map(request => request.span.length())).replace("agent-", "")
+      expect between(panel, "This asks for ", " of overtime") == asked
+      expect between(panel, "the shortage left is ", ".<")
+        == agent_hours(day.minute_shortages(moved, requests))
+    }
+  })
+}
+
+test "overtime goes below the moves, lane by lane, and leaves the rest as it was" (seed: u64)
+    with scenarios {
+  with_offered_day(seed, (offered, command) => {
+    svg = run_command(command).stdout
+    plain = run_command(command.cut_text(" --overtime").0).stdout
+    expect not plain.contains("vertime")
+    for class in ["column", "old", "new"] {
+      expect elements(svg, "rect", class) == elements(plain, "rect", class)
+    }
+
+    expect svg.cut_text("<g><title>").1 == plain.cut_text("<g><title>").1
+    expect elements(svg, "text", "summary") == elements(plain, "text", "summary")
+    expect picture.panel_of(svg, "Present minus needed")
+      == picture.panel_of(plain, "Present minus needed")
+    for class in ["shortage", "surplus"] {
+      count = offered.day.needs.size
+      expect shaded(picture.panel_of(svg, "Agents"), class, count)
+        == shaded(picture.panel_of(plain, "Agents"), class, count)
+    }
+
+    var above =
+      number(elements(svg, "text", "heading").last() else panic("there are headings"), "y")
+    expect above - 13.0 > height_of(plain)
+    for lane in picture.request_lanes(svg) {
+      top = number(lane.available, "y")
+      baseline = number(lane.caption, "y")
+
+      // A caption, whose letters are about 10 pixels high, is nearer its own bars than those above.
+      expect above < top and top - baseline < baseline - 10.0 - above
+      expect (lane.shift + [lane.added]).all(bar => number(bar, "y") == top)
+      above = top + number(lane.available, "height")
+    }
+
+    note = elements(svg, "text", "note").last() else panic("there are notes")
+    expect above + 13.0 < number(note, "y") < height_of(svg)
+  })
+}
+
+fn height_of(svg: Str) -> F64 {
+  between(svg, "height=\"", "\"").to_float() else panic("that's not a number")
 }

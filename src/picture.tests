@@ -142,6 +142,22 @@ pub fn lanes(svg: Str) -> List<Lane> {
   })
 }
 
+// The elements that show one request for overtime.
+pub data RequestLane { available: Text, shift: List<Text>, added: Text, caption: Text }
+
+pub fn request_lanes(svg: Str) -> List<RequestLane> {
+  opening = "<rect class='available'"
+  svg.split_text(opening).list()[1..].map(rest => {
+    lane = opening + rest
+    RequestLane {
+      available: only(lane, "rect", "available"),
+      shift: elements(lane, "rect", "shift"),
+      added: only(lane, "rect", "added"),
+      caption: between(lane, "<text class='caption", "</text>"),
+    }
+  })
+}
+
 fn only(svg: Str, tag: Str, class: Str) -> Text {
   found = elements(svg, tag, class)
   expect found.size == 1
