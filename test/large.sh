@@ -25,3 +25,13 @@ grep -qF '00:00–00:15: calls 1000000, needed 1003118, present 4400' chart.svg
 
 chart 48
 [ "$(grep -cF "class='arrow'" chart.svg)" = 20 ]
+
+# The largest budget, among 4,800 agents whose shifts end all through the day.
+awk 'BEGIN {
+  print "name,shift,available"
+  for (i = 0; i < 4800; i++) {
+    printf "Agent %d,%02d:%02d-%02d:%02d,00:00-24:00\n", i, i % 16, i % 59, 8 + i % 16, i % 59
+  }
+}' > roster.csv
+"$PROGRAM" calls.csv roster.csv --handling 15m --target 99.9 --within 0s --overtime 100h > chart.svg
+grep -qF 'This asks for 100 hours of overtime' chart.svg
