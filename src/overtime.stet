@@ -1,4 +1,6 @@
 // Suggests whom to ask to stay on or come early, one block of time after another.
+part overtime_proofs
+
 import ./clock { Span }
 import ./coverage { Coverage }
 import ./roster { Shift }
@@ -32,27 +34,76 @@ data Candidate { end: Size, relief: Int, has_overtime: Bool }
 
 // Returns the requests for the shortage in `coverage`, by their starts and then by their rows.
 pub fn suggest(coverage: Coverage, limits: Limits) -> List<Request> {
+  claim every request in result { is_legal(coverage, request) }
+  claim every request in result {
+    has_a_short_minute_in_each_block(coverage, request.span.start, request.span.end)
+  }
+
+  claim result.sum(request => request.span.end - request.span.start) <= limits.budget
+  claim keeps_days_within(limits.longest_day, coverage.shifts, result)
+  claim asks_only_for_free_time(coverage.shifts, result)
+
   (shifts, day) = (coverage.shifts, coverage.day)
   var ends = ends_of(shifts), workdays = workdays_of(shifts)
   var lacking = coverage.minutes.map(minute => minute.shortage())
 
-  for _ in 0..limits.budget / block_minutes {
+  for chosen in 0..limits.budget / block_minutes {
+    invariant ends.sum(end => end.blocks) == chosen
+    invariant every end in ends { is_sound(coverage, end) }
+    invariant is_record_of(workdays, shifts, ends)
+    invariant spares_everyone(limits.longest_day, shifts, ends)
+    invariant is_no_more_than_the_shortage(lacking, coverage)
+
     at = best_end(coverage, limits, ends, workdays, lacking) else break
     block = ends[at].next_block()
-    ends[at].blocks += 1
-
-    edit workday = workdays[shifts[ends[at].shift].person]
-    workday.spans.push(block)
-    workday.has_overtime = true
+    add_block(coverage, limits, edit ends, edit workdays, at)
     for time in block.start..block.end {
+      invariant is_no_more_than_the_shortage(lacking, coverage)
+
       if lacking[time - day.start] > 0 { lacking[time - day.start] -= 1 }
     }
   }
 
-  ends
-    .filter(end => end.blocks > 0)
-    .map(end => end.request())
-    .sorted_by(request => request.span.start)
+  requests_of(shifts, ends)
+}
+
+fn add_block(
+  coverage: Coverage,
+  limits: Limits,
+  edit ends: List<End>,
+  edit workdays: Map<Text, Workday>,
+  at: Size,
+) {
+  proved require at < ends.size and can_extend(coverage, limits, workdays, ends[at])
+  proved require every end in ends { is_sound(coverage, end) }
+  proved require is_record_of(workdays, coverage.shifts, ends)
+  proved require spares_everyone(limits.longest_day, coverage.shifts, ends)
+  claim ends.sum(end => end.blocks) == (old ends).sum(end => end.blocks) + 1
+  claim every end in ends { is_sound(coverage, end) }
+  claim is_record_of(workdays, coverage.shifts, ends)
+  claim spares_everyone(limits.longest_day, coverage.shifts, ends)
+
+  edit workday = workdays[coverage.shifts[ends[at].shift].person]
+  workday.spans.push(ends[at].next_block())
+  workday.has_overtime = true
+  ends[at].blocks += 1
+}
+
+fn requests_of(shifts: [Shift], ends: [End]) -> List<Request> {
+  claim every request in result {
+    any end in ends { is_request_of(request, end) }
+  }
+
+  claim has_the_same_time(shifts, result, ends)
+
+  var requests = List<Request>()
+  for at, end in ends {
+    invariant has_the_same_time(shifts, requests, ends[..at])
+
+    if end.blocks > 0 { requests.push(end.request()) }
+  }
+
+  requests.sorted_by(request => request.span.start)
 }
 
 // Returns the roster with each request as one more shift of its person's, which has no breaks.
@@ -63,6 +114,8 @@ pub fn apply(shifts: [Shift], requests: [Request]) -> List<Shift> {
 
 // They're by row and then by time, which is the order that settles a tie.
 fn ends_of(shifts: [Shift]) -> List<End> {
+  claim every end in result { end.blocks == 0 and is_end_of_its_shift(shifts, end) }
+
   var ends = List<End>()
   for at, shift in shifts {
     ends.push(End { shift: at, side: :early, time: shift.span.start, blocks: 0 })
@@ -73,8 +126,12 @@ fn ends_of(shifts: [Shift]) -> List<End> {
 }
 
 fn workdays_of(shifts: [Shift]) -> Map<Text, Workday> {
+  claim is_record_of(result, shifts, [])
+
   var workdays = Map<Text, Workday>()
-  for shift in shifts {
+  for at, shift in shifts {
+    invariant is_record_of(workdays, shifts[..at], [])
+
     workdays.get_or_insert(shift.person, Workday {}).spans.push(shift.span)
   }
 
@@ -90,9 +147,20 @@ fn best_end(
   workdays: Map<Text, Workday>,
   lacking: [Int],
 ) -> Size? {
+  proved require is_no_more_than_the_shortage(lacking, coverage)
+  claim if result is some(at) {
+    at < ends.size and can_extend(coverage, limits, workdays, ends[at])
+  }
+
   day = coverage.day
   var best: Candidate? = none
   for at, end in ends {
+    invariant if best is some(found) {
+      found.relief > 0
+        and found.end < ends.size
+        and can_extend(coverage, limits, workdays, ends[found.end])
+    }
+
     shift = coverage.shifts[end.shift]
     block = end.next_block()
     if not shift.available.contains(block) or not day.contains(block) { continue }
