@@ -106,6 +106,31 @@ pub proof fn each_move_helps_after_any_choice(
   a_move_changes_only_its_agent(shifts, taken, move, eased.time)
 }
 
+// A minute that's short after all the moves is short whichever of them are declined.
+pub proof fn a_shortage_after_all_is_one_after_any(
+  coverage: Coverage,
+  limit: Size,
+  declined: Set<Int>,
+  minute: Minute,
+) {
+  spec suggested = suggest(coverage, limit)
+  spec taken = suggested.filter(move => not declined.has(move.shift))
+
+  require coverage.minutes.has(minute)
+  require headcount(applied(coverage.shifts, suggested), minute.time) < minute.need
+
+  claim headcount(applied(coverage.shifts, taken), minute.time) < minute.need
+
+  shifts = coverage.shifts
+
+  // It had no agent to spare, so the moves only bring agents back, and fewer moves bring no more.
+  each_move_counts(shifts, suggested, minute.time)
+  prove agents_taken(shifts, suggested, minute.time) == 0
+  prove agents_returned(shifts, taken, minute.time)
+    <= agents_returned(shifts, suggested, minute.time)
+  only_returned_agents_arrive(shifts, taken, minute.time)
+}
+
 // No break is sent to a minute whose need is unknown.
 pub proof fn breaks_move_only_into_forecast_quarters(
   shifts: List<Shift>,
@@ -152,6 +177,19 @@ proof fn only_returned_agents_arrive(shifts: [Shift], moves: [Move], minute: Int
   a_move_changes_only_its_agent(shifts, earlier, last, minute)
 }
 
+proof fn each_move_counts(shifts: [Shift], moves: [Move], minute: Int) {
+  require has_one_move_per_shift(moves)
+  claim headcount(applied(shifts, moves), minute)
+    >= headcount(shifts, minute)
+      + agents_returned(shifts, moves, minute)
+      - agents_taken(shifts, moves, minute)
+
+  last = moves.last() else return
+  earlier = moves[..moves.size - 1]
+  each_move_counts(shifts, earlier, minute)
+  a_move_changes_only_its_agent(shifts, earlier, last, minute)
+}
+
 proof fn a_move_changes_only_its_agent(shifts: [Shift], earlier: [Move], move: Move, minute: Int) {
   require every other in earlier { other.shift != move.shift }
 
@@ -160,6 +198,7 @@ proof fn a_move_changes_only_its_agent(shifts: [Shift], earlier: [Move], move: M
   spec gain = headcount(after, minute) - headcount(before, minute)
 
   claim if brings_back(shifts, move, minute) { gain == 1 } else { gain <= 0 }
+  claim gain >= -Int(takes_agent(shifts, move, minute))
 
   prove (earlier + [move])[..earlier.size] == earlier
   if move.shift >= shifts.size { return }
@@ -182,6 +221,8 @@ pub spec fn applied(shifts: [Shift], moves: [Move]) -> [Shift] {
   claim every at, shift in shifts {
     result[at] == shift or any move in moves { move.shift == at }
   }
+
+  claim every at, shift in shifts { result[at] == Shift { ..shift, breaks: result[at].breaks } }
 
   last = moves.last() else return shifts
   before = applied(shifts, moves[..moves.size - 1])

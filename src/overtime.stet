@@ -1,8 +1,10 @@
 // Suggests whom to ask to stay on or come early, one block of time after another.
-part overtime_proofs
+part overtime_choices, overtime_proofs
 
 import ./clock { Span }
-import ./coverage { Coverage }
+import ./coverage { Coverage, Minute, headcount, is_on_duty }
+import ./forecast { Forecast }
+import ./moves { Move }
 import ./roster { Shift }
 
 const block_minutes = 15
@@ -108,6 +110,8 @@ fn requests_of(shifts: [Shift], ends: [End]) -> List<Request> {
 
 // Returns the roster with each request as one more shift of its person's, which has no breaks.
 pub fn apply(shifts: [Shift], requests: [Request]) -> List<Shift> {
+  claim result == applied(shifts, requests)
+
   shifts
     + requests.map(request => Shift { ..shifts[request.shift], span: request.span, breaks: [] })
 }

@@ -14,7 +14,7 @@ pub proof fn nobody_is_counted_twice(text: Str, day: Span, minute: Int) {
   }
 }
 
-spec fn has_no_double_shift(shifts: [Shift]) -> Bool {
+pub spec fn has_no_double_shift(shifts: [Shift]) -> Bool {
   every at, shift in shifts {
     every before in 0..at {
       shifts[before].person != shift.person or is_apart(shifts[before].span, shift.span)
