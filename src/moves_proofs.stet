@@ -123,9 +123,11 @@ pub proof fn a_shortage_after_all_is_one_after_any(
 
   shifts = coverage.shifts
 
-  // It had no agent to spare, so the moves only bring agents back, and fewer moves bring no more.
+  // It had no agent to spare, so the moves only bring agents back to it.
   each_move_counts(shifts, suggested, minute.time)
   prove agents_taken(shifts, suggested, minute.time) == 0
+
+  // Declining a move never brings more back.
   prove agents_returned(shifts, taken, minute.time)
     <= agents_returned(shifts, suggested, minute.time)
   only_returned_agents_arrive(shifts, taken, minute.time)

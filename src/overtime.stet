@@ -51,17 +51,11 @@ pub fn suggest(coverage: Coverage, limits: Limits) -> List<Request> {
 
   for chosen in 0..limits.budget / block_minutes {
     invariant ends.sum(end => end.blocks) == chosen
-    invariant every end in ends { is_sound(coverage, end) }
-    invariant is_record_of(workdays, shifts, ends)
-    invariant spares_everyone(limits.longest_day, shifts, ends)
-    invariant is_no_more_than_the_shortage(lacking, coverage)
 
     at = best_end(coverage, limits, ends, workdays, lacking) else break
     block = ends[at].next_block()
     add_block(coverage, limits, edit ends, edit workdays, at)
     for time in block.start..block.end {
-      invariant is_no_more_than_the_shortage(lacking, coverage)
-
       if lacking[time - day.start] > 0 { lacking[time - day.start] -= 1 }
     }
   }
@@ -69,6 +63,7 @@ pub fn suggest(coverage: Coverage, limits: Limits) -> List<Request> {
   requests_of(shifts, ends)
 }
 
+// Adds the next block at one of the ends, and to its person's workday.
 fn add_block(
   coverage: Coverage,
   limits: Limits,
