@@ -29,7 +29,6 @@
 - Overtime is chosen after the moves, for the shortage that all of them leave, one 15-minute block at a time. A block joins the start or the end of a shift, as extended so far, even off a quarter's edge, and brings no breaks. All of it has to fit in that row's available hours, the forecast, the budget and the person's longest day. It may touch that person's other shifts and overtime, but can't overlap them.
 - The next block is the one with the most relief, which is the shortage still left, added up over its minutes. A tie goes to a person who already has overtime on any row, then to the first row, and then to the earlier time. They stop when no allowed block has any relief, so a covered stretch isn't bridged.
 - The blocks at one end of a shift make one request. Requests are in the order of their starts, and then of their rows.
-- A budget or a longest day that has seconds is rounded down to the minute.
 - A move or a block stays suggested even if later ones make it needless.
 - Available hours last a day at most, so 00:00-24:00 doesn't contain the shift 22:00-06:00, and is refused there.
 - With a budget above 0, the chart has "Suggested overtime", even if the budget is too small for a block. A lane shows only what's inside the forecast, so a shift that just touches its edge has no bar.
