@@ -1,7 +1,7 @@
 # Notes
 
 ## Open questions
-- **Should a shift that starts as the forecast ends be asked to come early?** Shifts have no dates, and each starts in the 24 hours before the forecast ends. So on an 08:00-20:00 forecast, 20:00-04:00 is last night's, and isn't asked for 19:00-20:00 even if it's available from 18:00. It counts toward its person's longest day all the same. For now, a lead gets that request by running the forecast a quarter past the shift's start.
+- **May a request be padded to the minimum with time that isn't short?** The ticket for `--min-request` gives an end the whole minimum on its first block's relief, but rule 9 says that every block covers a short minute. Rule 9 is kept, so such an end is passed over. With `30m`, if only 16:00-16:15 is short, nobody who leaves at 16:00 is asked to stay on. Padding would cover that quarter, but rule 9 would then hold only for each request, and not for each block.
 
 ## Rules that must always hold
 1. The need is the smallest whole number of agents that meets the target under Erlang C.
@@ -14,6 +14,7 @@
 8. Nobody is asked for time outside their available hours, beyond their longest day, or when they're already working, and the total never exceeds the budget.
 9. Every block of overtime covers a minute that's short, whichever moves I take.
 10. Whichever moves and requests I take, no minute's shortage is created or deepened, and nobody is counted twice or on a break.
+11. No request is shorter than the minimum.
 
 ## Other rules
 - A quarter with no calls needs nobody. Any other needs more agents than its load in erlangs, however long callers may wait.
@@ -28,10 +29,12 @@
 - A break is never moved outside the forecast's hours, where the need is unknown.
 - Overtime is chosen after the moves, for the shortage that all of them leave, one 15-minute block at a time. A block joins the start or the end of a shift, as extended so far, even off a quarter's edge, and brings no breaks. All of it has to fit in that row's available hours, the forecast, the budget and the person's longest day. It may touch that person's other shifts and overtime, but can't overlap them.
 - The next block is the one with the most relief, which is the shortage still left, added up over its minutes. A tie goes to a person who already has overtime on any row, then to the first row, and then to the earlier time. They stop when no allowed block has any relief, so a covered stretch isn't bridged.
+- The first block at an end of a shift is ranked by its own relief, and brings the whole minimum with it, as blocks that run on away from the shift. They all count as overtime and as cover from then on, and the request grows a block at a time. Each end has its own minimum.
+- An end is passed over, for the next best, unless all of its minimum fits as a block has to, in what's left of the budget too, and each of its blocks has a minute that's short after the moves. That minute may be one that other requests already cover.
 - The blocks at one end of a shift make one request. Requests are in the order of their starts, and then of their rows.
 - A move or a block stays suggested even if later ones make it needless.
 - Available hours last a day at most, so 00:00-24:00 doesn't contain the shift 22:00-06:00, and is refused there.
-- With a budget above 0, the chart has "Suggested overtime", even if the budget is too small for a block. A lane shows only what's inside the forecast, so a shift that just touches its edge has no bar.
+- With a budget above 0, the chart has "Suggested overtime", even if the budget is too small for a request. A lane shows only what's inside the forecast, so a shift that just touches its edge has no bar.
 - The agents panel marks a quarter after overtime only if its number differs from the one after the moves, and the legend names the mark only if there is one. The shading, the summary and the tooltips describe the roster as written.
 - In the list, line breaks and tabs in a name or a heading become a space, and other control characters are left out. If the chart can't be saved, no list is printed.
 - `--out` can't name one of the two input files.
