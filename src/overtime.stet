@@ -9,8 +9,11 @@ import ./roster { Shift }
 
 const block_minutes = 15
 
-// In minutes: the overtime in all, and one person's shifts and overtime together.
-pub data Limits { budget: Size, longest_day: Size }
+pub type WholeBlocks = Size where it > 0 and it % block_minutes == 0
+
+// In minutes: the most overtime in all, the most for one person's shifts and overtime together, and
+// the least for one request.
+pub data Limits { budget: Size, longest_day: Size, min_request: WholeBlocks = block_minutes }
 
 pub table Side | label: Str {
   early        | "come early"
@@ -46,16 +49,18 @@ pub fn suggest(coverage: Coverage, limits: Limits) -> List<Request> {
   claim asks_only_for_free_time(coverage.shifts, result)
 
   (shifts, day) = (coverage.shifts, coverage.day)
-  var ends = ends_of(shifts), workdays = workdays_of(shifts)
+  var ends = ends_of(shifts).filter(end => needs_each_block(coverage, end.extension(limits)))
+  var workdays = workdays_of(shifts), unspent: Int = limits.budget
   var lacking = coverage.minutes.map(minute => minute.shortage())
 
-  for chosen in 0..limits.budget / block_minutes {
-    invariant ends.sum(end => end.blocks) == chosen
+  while unspent >= block_minutes {
+    invariant unspent >= 0 and 15 * ends.sum(end => end.blocks) + unspent == limits.budget
 
-    at = best_end(coverage, limits, ends, workdays, lacking) else break
-    block = ends[at].next_block()
-    add_block(coverage, limits, edit ends, edit workdays, at)
-    for time in block.start..block.end {
+    at = best_end(coverage, limits, ends, workdays, lacking, unspent) else break
+    added = ends[at].extension(limits)
+    extend(coverage, limits, edit ends, edit workdays, at)
+    unspent -= added.length()
+    for time in added.start..added.end {
       if lacking[time - day.start] > 0 { lacking[time - day.start] -= 1 }
     }
   }
@@ -63,8 +68,18 @@ pub fn suggest(coverage: Coverage, limits: Limits) -> List<Request> {
   requests_of(shifts, ends)
 }
 
-// Adds the next block at one of the ends, and to its person's workday.
-fn add_block(
+// Whether each block of the span has a minute that's short before any overtime. Without this test,
+// a request could be padded to the minimum with time that nobody needs.
+fn needs_each_block(coverage: Coverage, span: Span) -> Bool {
+  day = coverage.day
+  if not day.contains(span) { return false }
+
+  minutes = coverage.minutes[span.start - day.start..span.end - day.start]
+  minutes.chunks(block_minutes).all(block => block.any(minute => minute.shortage() > 0))
+}
+
+// Adds its extension to one of the ends, and to its person's workday.
+fn extend(
   coverage: Coverage,
   limits: Limits,
   edit ends: List<End>,
@@ -80,10 +95,11 @@ fn add_block(
   claim is_record_of(workdays, coverage.shifts, ends)
   claim spares_everyone(limits.longest_day, coverage.shifts, ends)
 
+  added = ends[at].extension(limits)
   edit workday = workdays[coverage.shifts[ends[at].shift].person]
-  workday.spans.push(ends[at].next_block())
+  workday.spans.push(added)
   workday.has_overtime = true
-  ends[at].blocks += 1
+  ends[at].blocks += added.length() / block_minutes
 }
 
 fn requests_of(shifts: [Shift], ends: [End]) -> List<Request> {
@@ -138,13 +154,14 @@ fn workdays_of(shifts: [Shift]) -> Map<Text, Workday> {
 }
 
 // The position of the end that gets the next block. `lacking` is the shortage that's left in each
-// minute of the day.
+// minute of the day, and `unspent` is what's left of the budget.
 fn best_end(
   coverage: Coverage,
   limits: Limits,
   ends: [End],
   workdays: Map<Text, Workday>,
   lacking: [Int],
+  unspent: Int,
 ) -> Size? {
   proved require is_no_more_than_the_shortage(lacking, coverage)
   claim if result is some(at) {
@@ -161,13 +178,14 @@ fn best_end(
     }
 
     shift = coverage.shifts[end.shift]
-    block = end.next_block()
-    if not shift.available.contains(block) or not day.contains(block) { continue }
+    (block, added) = (end.next_block(), end.extension(limits))
+    if added.length() > unspent { continue }
+    if not shift.available.contains(added) or not day.contains(added) { continue }
 
     workday = workdays[shift.person]
     relief = lacking[block.start - day.start..block.end - day.start].sum()
     candidate = Candidate { end: at, relief, has_overtime: workday.has_overtime }
-    if candidate.beats(best) and workday.has_room_for(block, limits) { best = candidate }
+    if candidate.beats(best) and workday.has_room_for(added, limits) { best = candidate }
   }
 
   best?.end
@@ -178,9 +196,9 @@ fn Candidate.beats(self, rival: Candidate?) -> Bool {
   @relief > other.relief or (@relief == other.relief and @has_overtime and not other.has_overtime)
 }
 
-fn Workday.has_room_for(self, block: Span, limits: Limits) -> Bool {
-  @spans.sum(span => span.length()) + block.length() <= limits.longest_day
-    and not @spans.any(span => span.overlaps(block))
+fn Workday.has_room_for(self, added: Span, limits: Limits) -> Bool {
+  @spans.sum(span => span.length()) + added.length() <= limits.longest_day
+    and not @spans.any(span => span.overlaps(added))
 }
 
 fn End.next_block(self) -> Span {
@@ -190,6 +208,16 @@ fn End.next_block(self) -> Span {
   }
 
   Span { start, end: start + block_minutes }
+}
+
+// What the end gains if its next block is picked. The first brings the whole minimum with it.
+fn End.extension(self, limits: Limits) -> Span {
+  if @blocks > 0 { return @next_block() }
+
+  match @side {
+    :early => Span { start: @time - limits.min_request, end: @time }
+    :late => Span { start: @time, end: @time + limits.min_request }
+  }
 }
 
 fn End.request(self) -> Request {

@@ -11,10 +11,11 @@ fn suggested(
   rows: [Str],
   budget: Size = 600,
   longest_day: Size = 600,
+  min_request: WholeBlocks = 15,
 ) -> List<Text> {
   expected = forecast.with_needs(needs)
   shifts = roster.read("name,shift,available,break\n{rows.join("\n")}\n", expected.day)
-  suggest(Coverage(shifts, expected), Limits { budget, longest_day })
+  suggest(Coverage(shifts, expected), Limits { budget, longest_day, min_request })
     .map(request => "{shifts[request.shift].name} {request.side.label} {request.span}")
 }
 
@@ -81,6 +82,68 @@ test "requests that start together are in the roster's order" {
 test "a shift that starts as the forecast ends is the day before's, so it can't come early" {
   expect suggested([1], ["Ana,9:15-12:00,8:00-12:00"]).is_empty()
   expect suggested([1, 0], ["Ana,9:15-12:00,8:00-12:00"]) == ["Ana come early 09:00–09:15"]
+}
+
+test "each end gets a minimum of its own, and then grows a block at a time" {
+  rows = ["Ana,9:35-9:40,8:00-12:00"]
+  expect suggested([1, 1, 1, 1, 1, 1], rows, min_request: 30)
+    == ["Ana come early 09:05–09:35", "Ana stay on 09:40–10:25"]
+  expect suggested([1, 1, 1, 1, 1, 1], rows, budget: 45, min_request: 30)
+    == ["Ana come early 09:05–09:35"]
+}
+
+test "a first block is ranked by its own relief, and not by its minimum's" {
+  rows = ["Bo,10:00-12:00,8:00-12:00", ana]
+  expect suggested([3, 1, 9, 2, 0], rows, budget: 30, min_request: 30)
+    == ["Ana stay on 09:00–09:30"]
+}
+
+test "all of a minimum counts as cover" {
+  expect suggested([2, 1, 0], [ana, "Bo,9:30-12:00,8:00-12:00"], min_request: 30)
+    == ["Ana stay on 09:00–09:30"]
+}
+
+test "an end is passed over unless its person can work the whole minimum" {
+  (fitting, a_minute_off) = each(
+    ("Ana,8:00-9:00,8:00-9:30", "Ana,8:00-9:00,8:00-9:29"),
+    ("Ana,8:00-9:00,8:00-12:00\nana,9:30-9:35", "Ana,8:00-9:00,8:00-12:00\nana,9:29-9:35"),
+    ("Ana,23:30-9:00,23:30-12:00", "Ana,23:29-9:00,23:29-12:00"),
+  )
+
+  expect suggested([1, 1, 0], [fitting, bo], min_request: 30) == ["Ana stay on 09:00–09:30"]
+  expect suggested([1, 1, 0], [a_minute_off, bo], min_request: 30) == ["Bo stay on 09:00–09:30"]
+}
+
+test "two minimums of one person's may touch, but not overlap" {
+  expect suggested([3, 1, 1, 3, 0], [ana, "ana,10:00-11:00,8:00-12:00"], min_request: 30)
+    == ["Ana stay on 09:00–09:30", "ana come early 09:30–10:00"]
+  expect suggested([3, 1, 1, 3, 0], [ana, "ana,9:59-11:00,8:00-12:00"], min_request: 30)
+    == ["Ana stay on 09:00–09:45"]
+}
+
+test "a minimum has to fit the forecast" {
+  expect suggested([1, 1], ["Ana,8:00-9:01,8:00-12:00"], min_request: 30).is_empty()
+  expect suggested([1, 1], ["Ana,9:29-12:00,8:00-12:00"], min_request: 30).is_empty()
+}
+
+test "a budget that's too small for another minimum can still lengthen a request" {
+  expect suggested([2, 2, 1], [ana, bo], budget: 29, min_request: 30).is_empty()
+  expect suggested([3, 3, 1], [ana, bo], budget: 59, min_request: 30) == ["Ana stay on 09:00–09:45"]
+  expect suggested([3, 3, 1], [ana, bo], budget: 60, min_request: 30)
+    == ["Ana stay on 09:00–09:30", "Bo stay on 09:00–09:30"]
+}
+
+test "a minimum isn't made up with a block that has no short minute" {
+  cy = "Cy,9:45-12:00,8:00-12:00"
+  expect suggested([9, 0, 9, 0], [ana, cy], min_request: each(30, 45)).is_empty()
+  expect suggested([9, 0, 1, 1], [ana, "Bo,9:20-9:30,9:20-12:00"], min_request: 30)
+    == ["Bo stay on 09:30–10:00"]
+  expect suggested([1, 1], [ana, "Bo,9:15-9:29"], min_request: 30) == ["Ana stay on 09:00–09:30"]
+}
+
+test "a minimum may run on through a shortage that another request covers" {
+  expect suggested([2, 1], [ana, bo], min_request: 30)
+    == ["Ana stay on 09:00–09:30", "Bo stay on 09:00–09:30"]
 }
 
 // This goes by what would harm the staff or the callers, and not by how blocks are chosen.
