@@ -17,6 +17,10 @@ type MoveCount = Int where 0 <= it <= 20  // The spec asks for a few.
 type Budget = Duration where 0s <= it <= 100h, "must be from 0 to 100h"
 type DayLength = Duration where 0s < it <= 24h, "must be above 0 and at most 24h"
 
+type RequestLength = Duration
+  where 15m <= it <= 4h and it % 15m == 0s,
+    "must be a whole number of 15-minute blocks, from 15m to 4h"
+
 // Draws a day's calls against the staff on duty, as SVG.
 data Options {
   calls: cli.File,  // a CSV file with the columns time and calls
@@ -28,6 +32,7 @@ data Options {
   max_moves: MoveCount = 5,  // the most break moves to suggest
   budget: Budget = 0s,  // the most overtime to suggest in all, up to 100h
   longest_day: DayLength = 10h,  // the most that a person's shifts and overtime may add up to
+  min_request: RequestLength = 15m,  // the shortest overtime request, in steps of 15m up to 4h
   list: Bool,  // print the suggestions as text instead of the chart
   title: Text = "Calls against staff on duty",  // the chart's heading
   out: cli.File?,  // save the chart here instead of printing it
@@ -42,6 +47,7 @@ Options is cli.Cli {
   max_moves as "--moves N",
   budget as "--overtime TIME",
   longest_day as "--longest TIME",
+  min_request as "--min-request TIME",
   out as "-o --out FILE"
 }
 
@@ -75,7 +81,12 @@ fn plan_overtime(
 ) -> overtime.Plan? {
   if options.budget == 0s { return none }
 
-  limits = overtime.Limits { budget: options.budget / 1m, longest_day: options.longest_day / 1m }
+  limits = overtime.Limits {
+    budget: options.budget / 1m,
+    longest_day: options.longest_day / 1m,
+    min_request: options.min_request / 1m,
+  }
+
   requests = overtime.suggest(after_moves, limits)
   overtime.Plan {
     requests,

@@ -644,6 +644,110 @@ test "a limit that's a second short of a block doesn't allow it" with scenarios 
   ])
 }
 
+// The needs are 5 and 2, just as everyone leaves.
+const late_calls = "16:00,9\n16:15,1"
+
+const leavers = [
+  "Ana,08:00-16:00,08:00-18:00", "Ben,08:00-16:00,08:00-18:00", "Cy,08:00-16:00,08:00-18:00",
+  "Dee,08:00-16:00,08:00-18:00",
+]
+
+test "--min-request asks fewer people for longer" with scenarios {
+  expect_list(late_calls, leavers, "--overtime 1h --min-request 30m --out day.svg", [
+    "Ana, stay on: 16:00–16:30",
+    "Ben, stay on: 16:00–16:30",
+    "Agent-hours: 1.75 short, 1.75 after moves, 0.75 after 1 of overtime",
+  ])
+}
+
+test "the chart marks the whole of each minimum, and has it in a lane" with scenarios {
+  with_tool(() => {
+    expect listed(late_calls, leavers, "--overtime 1h --min-request 30m -o day.svg").exit_code == 0
+    svg = read_file("day.svg") else panic("the chart was saved")
+    (agents, hours) = (picture.panel_of(svg, "Agents"), Span { start: 960, end: 990 })
+    expect picture.steps(agents, "need", hours).map(step => step.1) == [5, 2]
+    expect picture.steps(agents, "present", hours).map(step => step.1) == [0, 0]
+    expect picture.steps(agents, "overtime", hours).map(step => step.1) == [2, 2]
+    expect picture.request_lanes(svg).map(lane => picture.span_of(lane.added, hours))
+      == [hours, hours]
+    expect elements(svg, "tspan", "name")
+      == [">Ana</tspan>, stay on: 16:00–16:30</text>", ">Ben</tspan>, stay on: 16:00–16:30</text>"]
+  })
+}
+
+test "the minimum is one block by default" with scenarios {
+  expect_list(late_calls, leavers, each("--overtime 1h", "--overtime 1h --min-request 15m"), [
+    "Ana, stay on: 16:00–16:30",
+    "Ben, stay on: 16:00–16:15",
+    "Cy, stay on: 16:00–16:15",
+    "Agent-hours: 1.75 short, 1.75 after moves, 0.75 after 1 of overtime",
+  ])
+}
+
+test "a minimum runs back from the start of a shift, and may grow" with scenarios {
+  calls = "08:00,0.5\n08:15,1\n08:30,1\n08:45,3\n09:00,1"
+  shifts = ["Ana,09:00-17:00,07:00-17:00", "Ben,09:00-17:00,07:00-17:00"]
+  expect_list(calls, shifts, "--overtime 4h --min-request 45m", [
+    "Ana, come early: 08:00–09:00",
+    "Ben, come early: 08:15–09:00",
+    "Agent-hours: 2 short, 2 after moves, 0.25 after 1.75 of overtime",
+  ])
+}
+
+test "coming early doesn't count toward the minimum for staying on" with scenarios {
+  calls = "10:00,0.5\n10:15,1\n10:30,0.5\n10:45,0.5\n11:00,1\n11:15,1\n11:30,1"
+  expect_list(calls, ["Ana,10:30-11:00,09:00-13:00"], "--overtime 1h --min-request 30m", [
+    "Ana, come early: 10:00–10:30",
+    "Ana, stay on: 11:00–11:30",
+    "Agent-hours: 2.25 short, 2.25 after moves, 1.25 after 1 of overtime",
+  ])
+}
+
+test "a minimum leaves the moves alone" with scenarios {
+  calls = "10:00,1\n10:15,0.5\n10:30,3\n10:45,1"
+  shifts = ["Ana,08:00-16:00,,10:00-10:15 (10:00-10:30)", "Ben,08:00-10:30,08:00-12:00,"]
+  expect_list(calls, shifts, "--overtime 2h --min-request 30m", [
+    "Ana, break: 10:00–10:15 → 10:15–10:30",
+    "Ben, stay on: 10:30–11:00",
+    "Agent-hours: 1 short, 0.75 after moves, 0.25 after 0.5 of overtime",
+  ])
+}
+
+test "a minimum runs past midnight" with scenarios {
+  calls = "23:30,1\n23:45,9\n00:00,1\n00:15,1\n00:30,1"
+  shifts = ["Ben,16:00-23:40,16:00-02:00", "Ana,16:00-23:45,16:00-02:00"]
+  expect_list(calls, shifts, "--overtime 1h --min-request 1h", [
+    "Ana, stay on: 23:45–00:45",
+    "Agent-hours: 2.83 short, 2.83 after moves, 1.83 after 1 of overtime",
+  ])
+}
+
+test "the best first block wins, even if another minimum has more relief" with scenarios {
+  calls = "16:00,3\n16:15,0.5\n16:30,3\n16:45,1\n17:00,0.5"
+  shifts = ["Ben,17:00-22:00,15:00-22:00", "Ana,08:00-16:00,08:00-18:00"]
+  expect_list(calls, shifts, "--overtime 30m --min-request 30m", [
+    "Ana, stay on: 16:00–16:30",
+    "Agent-hours: 2.25 short, 2.25 after moves, 1.75 after 0.5 of overtime",
+  ])
+}
+
+test "a minimum that isn't 1 to 16 whole blocks is refused, even without a budget" with scenarios {
+  minimum = each("0", "5m", "14m59s", "15m1s", "15m1ms", "20m", "4h1s", "4h15m")
+  budget = each("", "--overtime 1h")
+  with_tool(() => {
+    result = listed(late_calls, leavers, "--min-request {minimum} {budget}")
+    expect result.exit_code == 2 and result.stdout == ""
+    expect result.stderr.contains("--min-request: must be a whole number of 15-minute blocks")
+  })
+}
+
+test "a minimum changes nothing without a budget" with scenarios {
+  minimum = each("15m", "1800s", "1h15m", "4h")
+  with_tool(() => {
+    expect listed(late_calls, leavers, "--min-request {minimum}") == listed(late_calls, leavers, "")
+  })
+}
+
 // A made-up day with available hours, and the model's suggestions for it.
 data Offered { day: model.Day, moved: List<moves.Move>, requests: List<overtime.Request> }
 

@@ -38,6 +38,7 @@ expect_text err 'no such file or folder'
 
 expect_exit 0 "$PROGRAM" --help
 expect_text out usage
+expect_text out '--min-request TIME'
 
 # The list is lost on a full disk.
 code=0
