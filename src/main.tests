@@ -754,13 +754,17 @@ data Offered { day: model.Day, moved: List<moves.Move>, requests: List<overtime.
 // Writes such a day's files. `check` also gets the command line, which has a budget above 0.
 fn with_offered_day(seed: u64, check: fn(Offered, Str)) {
   var rng = random.new(seed)
-  (day, limits) = (sample.day_with_offers(edit rng), sample.limits(edit rng))
+  (day, limits) = sample.day_and_limits(edit rng, has_minimum: each(false, true))
   max_moves = [0, 1, 5, 20][rng.below(4)]
   moved = day.best_moves(max_moves)
   with_tool(() => {
     write_file("calls.csv", sample.file(edit rng, sample.calls_table(edit rng, day)).text)
     write_file("roster.csv", sample.file(edit rng, sample.roster_table(edit rng, day)).text)
-    options = "--moves {max_moves} --longest {limits.longest_day}m --overtime {limits.budget}m"
+    var options = "--moves {max_moves} --longest {limits.longest_day}m --overtime {limits.budget}m"
+    if limits.min_request > 15 or rng.chance(0.5) {
+      options.add(" --min-request {limits.min_request}m")
+    }
+
     check(
       Offered { day, moved, requests: day.best_requests(moved, limits) },
       "calls.csv roster.csv {sample.target} {options}",

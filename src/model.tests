@@ -140,35 +140,48 @@ pub fn minutes_in(shifts: [Shift]) -> Int { shifts.sum(shift => shift.span.end -
 
 // The blocks of overtime after these moves, in the order that they're chosen.
 pub fn Day.best_blocks(self, taken: [Move], limits: Limits) -> List<Request> {
+  after_moves = @minute_shortages(taken)
   var chosen = List<Request>()
   while 15 * (chosen.size + 1) <= limits.budget {
     shifts = @shifts_with(taken, chosen)
-    var options = List<((Int, Bool, Int, Int), Request)>()
+    var options = List<((Int, Bool, Int, Int), List<Request>)>()
     for row, shift in shifts {
       own = own_shifts(shifts, row)
       is_new = minutes_in(own) == minutes_in(own_shifts(@shifts, row))
-      for (side, start) in [(Side.late, shift.span.end), (Side.early, shift.span.start - 15)] {
-        minutes = List.filled_by(15, at => start + at)
-        is_allowed = minutes_in(own) + 15 <= limits.longest_day and minutes.all(minute => {
-          shift.available.start <= minute < shift.available.end
-            and @start <= minute < @end()
-            and not own.any(other => other.span.start <= minute < other.span.end)
+      for (side, start, step) in [
+        (Side.late, shift.span.end, 15),
+        (Side.early, shift.span.start - 15, -15),
+      ] {
+        is_first = not chosen.any(block => block.shift == row and block.side == side)
+        blocks = List.filled_by(if is_first { limits.min_request / 15 } else { 1 }, at => {
+          from = start + at * step
+          Request { shift: row, side, span: Span { start: from, end: from + 15 } }
         })
 
+        is_allowed = 15 * (chosen.size + blocks.size) <= limits.budget
+          and minutes_in(own) + 15 * blocks.size <= limits.longest_day
+          and blocks.flat_map(minutes_of).all(minute => {
+            shift.available.start <= minute < shift.available.end
+              and @start <= minute < @end()
+              and not own.any(other => other.span.start <= minute < other.span.end)
+          })
+          and blocks.all(block => minutes_of(block).any(minute => after_moves[minute - @start] > 0))
+
         if not is_allowed { continue }
-        relief =
-          minutes.sum(minute => max(@needs[(minute - @start) / 15] - on_duty(shifts, minute), 0))
-        block = Request { shift: row, side, span: Span { start, end: start + 15 } }
-        if relief > 0 { options.push(((-relief, is_new, row, start), block)) }
+        relief = minutes_of(blocks[0])
+          .sum(minute => max(@needs[(minute - @start) / 15] - on_duty(shifts, minute), 0))
+        if relief > 0 { options.push(((-relief, is_new, row, start), blocks)) }
       }
     }
 
     winner = options.min_by(option => option.0) else break
-    chosen.push(winner.1)
+    chosen.extend(winner.1)
   }
 
   chosen
 }
+
+fn minutes_of(block: Request) -> List<Int> { List.filled_by(15, at => block.span.start + at) }
 
 // What those blocks add at each end of each shift.
 pub fn Day.best_requests(self, taken: [Move], limits: Limits) -> List<Request> {

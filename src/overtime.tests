@@ -149,7 +149,7 @@ test "a minimum may run on through a shortage that another request covers" {
 // This goes by what would harm the staff or the callers, and not by how blocks are chosen.
 test "no choice of moves and requests overworks anyone or deepens a shortage" (seed: u64) {
   var rng = random.new(seed)
-  (day, limits) = (sample.day_with_offers(edit rng), sample.limits(edit rng))
+  (day, limits) = sample.day_and_limits(edit rng, has_minimum: each(false, true))
   calls = sample.file(edit rng, sample.calls_table(edit rng, day)).text
   expected = forecast.read(calls, erlang.Target { percent: 80.0, wait: 20s, handling: 3m })
   moved = moves.suggest(Coverage(day.shifts, expected), 5)
@@ -159,6 +159,7 @@ test "no choice of moves and requests overworks anyone or deepens a shortage" (s
   short = day.minute_shortages(taken_moves)
   for request in requests {
     minutes = short[request.span.start - day.start..request.span.end - day.start]
+    expect minutes.size >= limits.min_request
     expect minutes.chunks(15).all(block => block.size == 15 and block.sum() > 0)
   }
 

@@ -58,7 +58,7 @@ pub fn day(edit rng: Rng) -> Day {
 }
 
 // A day on which many short shifts begin and end, and most of them have hours to spare.
-pub fn day_with_offers(edit rng: Rng) -> Day {
+fn day_with_offers(edit rng: Rng) -> Day {
   base = day(edit rng)
   (hours, grain) = (base.hours(), [1, 5, 15][rng.below(3)])
   var shifts = copy base.shifts.first_items(rng.below(6))
@@ -94,11 +94,30 @@ pub fn day_with_offers(edit rng: Rng) -> Day {
 }
 
 // The budget is above 0, and either limit is often reached.
-pub fn limits(edit rng: Rng) -> Limits {
+fn limits(edit rng: Rng) -> Limits {
   Limits {
     budget: [1 + rng.below(30), 15 + rng.below(60), 6000, 6000][rng.below(4)],
     longest_day: [1 + rng.below(240), 180, 600, 1440][rng.below(4)],
   }
+}
+
+// A day with offers, and its limits. With a minimum above one block, half of the days are short
+// nearly throughout, so that long requests are made too.
+pub fn day_and_limits(edit rng: Rng, has_minimum: Bool) -> (Day, Limits) {
+  var given = day_with_offers(edit rng), bounds = limits(edit rng)
+  if not has_minimum { return (given, bounds) }
+
+  bounds.min_request = 15 * (2 + rng.below([2, 5, 15][rng.below(3)]))
+  if rng.chance(0.5) { bounds.longest_day = bounds.min_request + 30 + rng.below(90) }
+  if rng.chance(0.5) {
+    bounds.budget = bounds.min_request + rng.below(2 * bounds.min_request)
+  }
+
+  if rng.chance(0.5) {
+    for edit need in given.needs { need = min(need + 2, calls_for_need.size - 1) }
+  }
+
+  (given, bounds)
 }
 
 fn is_apart(a: Span, b: Span) -> Bool { a.end <= b.start or b.end <= a.start }
@@ -281,6 +300,24 @@ test "the days with offers often have what's hard to get right" {
   }
 
   expect [with_moves, with_two_rows, past_midnight, at_budget, at_longest].all(count => count >= 10)
+}
+
+test "the days with a minimum often have what's hard to get right" {
+  var at_minimum = 0, grown = 0, long = 0, at_budget = 0, at_longest = 0
+  for seed in 0..200 {
+    var rng = random.new(seed)
+    (given, bounds) = day_and_limits(edit rng, has_minimum: true)
+    requests = given.best_requests([], bounds)
+    if requests.is_empty() { continue }
+
+    at_minimum += Int(requests.any(request => request.span.length() == bounds.min_request))
+    grown += Int(requests.any(request => request.span.length() > bounds.min_request))
+    long += Int(bounds.min_request >= 60)
+    at_budget += Int(requests != given.best_requests([], Limits { ..bounds, budget: 6000 }))
+    at_longest += Int(requests != given.best_requests([], Limits { ..bounds, longest_day: 1440 }))
+  }
+
+  for count in [at_minimum, grown, long, at_budget, at_longest] { expect count >= 10 }
 }
 
 // The mistakes that can be put in a file, each with some words of its report.
