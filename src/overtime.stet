@@ -40,6 +40,7 @@ data Candidate { end: Size, relief: Int, has_overtime: Bool }
 // Returns the requests for the shortage in `coverage`, by their starts and then by their rows.
 pub fn suggest(coverage: Coverage, limits: Limits) -> List<Request> {
   claim every request in result { is_legal(coverage, request) }
+  claim every request in result { request.span.end - request.span.start >= limits.min_request }
   claim every request in result {
     has_a_short_minute_in_each_block(coverage, request.span.start, request.span.end)
   }
@@ -71,11 +72,29 @@ pub fn suggest(coverage: Coverage, limits: Limits) -> List<Request> {
 // Whether each block of the span has a minute that's short before any overtime. Without this test,
 // a request could be padded to the minimum with time that nobody needs.
 fn needs_each_block(coverage: Coverage, span: Span) -> Bool {
-  day = coverage.day
-  if not day.contains(span) { return false }
+  claim if result {
+    has_a_short_minute_in_each_block(coverage, span.start, span.end)
+  }
 
-  minutes = coverage.minutes[span.start - day.start..span.end - day.start]
-  minutes.chunks(block_minutes).all(block => block.any(minute => minute.shortage() > 0))
+  if not coverage.day.contains(span) { return false }
+
+  var start = span.start
+  while start < span.end {
+    invariant (start - span.start) % 15 == 0
+    invariant has_a_short_minute_in_each_block(coverage, span.start, start)
+
+    if not needs_block(coverage, start) { return false }
+    start += block_minutes
+  }
+
+  true
+}
+
+fn needs_block(coverage: Coverage, start: Int) -> Bool {
+  claim if result { has_a_short_minute(coverage, start) }
+
+  at = start - coverage.day.start
+  coverage.minutes[at..at + block_minutes].any(minute => minute.shortage() > 0)
 }
 
 // Adds its extension to one of the ends, and to its person's workday.
@@ -87,11 +106,12 @@ fn extend(
   at: Size,
 ) {
   proved require at < ends.size and can_extend(coverage, limits, workdays, ends[at])
-  proved require every end in ends { is_sound(coverage, end) }
+  proved require every end in ends { is_sound(coverage, limits, end) }
   proved require is_record_of(workdays, coverage.shifts, ends)
   proved require spares_everyone(limits.longest_day, coverage.shifts, ends)
-  claim ends.sum(end => end.blocks) == (old ends).sum(end => end.blocks) + 1
-  claim every end in ends { is_sound(coverage, end) }
+  claim 15 * ends.sum(end => end.blocks)
+    == 15 * (old ends).sum(end => end.blocks) + (old ends)[at].next_length(limits)
+  claim every end in ends { is_sound(coverage, limits, end) }
   claim is_record_of(workdays, coverage.shifts, ends)
   claim spares_everyone(limits.longest_day, coverage.shifts, ends)
 
@@ -165,7 +185,9 @@ fn best_end(
 ) -> Size? {
   proved require is_no_more_than_the_shortage(lacking, coverage)
   claim if result is some(at) {
-    at < ends.size and can_extend(coverage, limits, workdays, ends[at])
+    at < ends.size
+      and can_extend(coverage, limits, workdays, ends[at])
+      and ends[at].next_length(limits) <= unspent
   }
 
   day = coverage.day
@@ -175,6 +197,7 @@ fn best_end(
       found.relief > 0
         and found.end < ends.size
         and can_extend(coverage, limits, workdays, ends[found.end])
+        and ends[found.end].next_length(limits) <= unspent
     }
 
     shift = coverage.shifts[end.shift]

@@ -77,8 +77,13 @@ spec fn End.first_minute(self) -> Int {
   if @side == :early { @time - 15 * @blocks } else { @time }
 }
 
-spec fn End.next_start(self) -> Int {
-  if @side == :early { @time - 15 * @blocks - 15 } else { @time + 15 * @blocks }
+// The minutes that it would gain next, and where they begin.
+spec fn End.next_length(self, limits: Limits) -> Int {
+  if @blocks == 0 { limits.min_request } else { 15 }
+}
+
+spec fn End.next_start(self, limits: Limits) -> Int {
+  if @side == :early { @time - 15 * @blocks - @next_length(limits) } else { @time + 15 * @blocks }
 }
 
 spec fn End.covers(self, minute: Int) -> Bool {
@@ -107,11 +112,16 @@ spec fn fits(coverage: Coverage, row: Int, start: Int, end: Int) -> Bool {
     and end <= coverage.day.end
 }
 
-spec fn is_sound(coverage: Coverage, end: End) -> Bool {
+spec fn is_sound(coverage: Coverage, limits: Limits, end: End) -> Bool {
   (start, stop) = (end.first_minute(), end.first_minute() + 15 * end.blocks)
+  next = end.next_start(limits)
   is_end_of_its_shift(coverage.shifts, end)
-    and (end.blocks == 0 or fits(coverage, end.shift, start, stop))
     and has_a_short_minute_in_each_block(coverage, start, stop)
+    and if end.blocks == 0 {
+      has_a_short_minute_in_each_block(coverage, next, next + limits.min_request)
+    } else {
+      fits(coverage, end.shift, start, stop) and stop - start >= limits.min_request
+    }
 }
 
 spec fn spares_everyone(longest: Int, shifts: [Shift], ends: [End]) -> Bool {
@@ -153,9 +163,9 @@ spec fn is_no_more_than_the_shortage(lacking: [Int], coverage: Coverage) -> Bool
     and every at, minute in coverage.minutes { lacking[at] <= max(minute.need - minute.on_duty, 0) }
 }
 
-spec fn has_room(spans: [Span], start: Int, longest: Int) -> Bool {
-  minutes_in(spans) + 15 <= longest
-    and every span in spans { span.end <= start or start + 15 <= span.start }
+spec fn has_room(spans: [Span], start: Int, end: Int, longest: Int) -> Bool {
+  minutes_in(spans) + end - start <= longest
+    and every span in spans { span.end <= start or end <= span.start }
 }
 
 spec fn can_extend(
@@ -165,10 +175,11 @@ spec fn can_extend(
   end: End,
 ) -> Bool {
   shift = coverage.shifts.get(end.shift) else return false
-  start = end.next_start()
-  fits(coverage, end.shift, start, start + 15)
-    and has_a_short_minute(coverage, start)
-    and has_room(spans_of(workdays, shift.person), start, limits.longest_day)
+  start = end.next_start(limits)
+  stop = start + end.next_length(limits)
+  fits(coverage, end.shift, start, stop)
+    and (end.blocks == 0 or has_a_short_minute(coverage, start))
+    and has_room(spans_of(workdays, shift.person), start, stop, limits.longest_day)
 }
 
 spec fn is_request_of(request: Request, end: End) -> Bool {
