@@ -125,7 +125,7 @@ pub proof fn a_shortage_after_all_is_one_after_any(
 
   // It had no agent to spare, so the moves only bring agents back to it.
   each_move_counts(shifts, suggested, minute.time)
-  prove agents_taken(shifts, suggested, minute.time) == 0
+  prove agents_taken(shifts, suggested, minute.time) == 0  // None of them takes an agent away.
 
   // Declining a move never brings more back.
   prove agents_returned(shifts, taken, minute.time)

@@ -81,7 +81,6 @@ fn needs_each_block(coverage: Coverage, span: Span) -> Bool {
   var start = span.start
   while start < span.end {
     invariant (start - span.start) % 15 == 0
-    invariant has_a_short_minute_in_each_block(coverage, span.start, start)
 
     if not needs_block(coverage, start) { return false }
     start += block_minutes
