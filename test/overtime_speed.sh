@@ -22,11 +22,14 @@ awk 'BEGIN {
   }
 }' > calls.csv
 
+# An hour is short at each end, so these minimums all lead to the same requests.
 ulimit -t 2
-"$PROGRAM" calls.csv roster.csv --handling 15m --target 80 --within 20s --moves 20 \
-  --overtime 100h --longest 24h --list --out chart.svg > list.txt
-[ "$(grep -cF ' → ' list.txt)" = 20 ]
-[ "$(grep -cF 'come early: 00:00–01:00' list.txt)" = 50 ]
-[ "$(grep -cF 'stay on: 23:00–00:00' list.txt)" = 50 ]
-[ "$(grep -cF "<rect class='added'" chart.svg)" = 100 ]
-grep -q ' after 100 of overtime$' list.txt
+for minimum in '' '--min-request 30m' '--min-request 1h'; do
+  "$PROGRAM" calls.csv roster.csv --handling 15m --target 80 --within 20s --moves 20 \
+    --overtime 100h --longest 24h $minimum --list --out chart.svg > list.txt
+  [ "$(grep -cF ' → ' list.txt)" = 20 ]
+  [ "$(grep -cF 'come early: 00:00–01:00' list.txt)" = 50 ]
+  [ "$(grep -cF 'stay on: 23:00–00:00' list.txt)" = 50 ]
+  [ "$(grep -cF "<rect class='added'" chart.svg)" = 100 ]
+  grep -q ' after 100 of overtime$' list.txt
+done
