@@ -1,0 +1,42 @@
+# Reviews
+
+## 2027-01-07, at c04a582
+I found two small bugs, and no wrong need, count, move or request. The cases below were run with `--handling 270s --target 80 --within 20s --list`, where 0.5 calls need one agent and 1 call needs two.
+
+### What I tried
+- 6,000 random days against a model of my own, with a 50-digit Erlang C. They had night and split shifts, times off a quarter's edge, and varied budgets, longest days and minimums. Every list, need and number present matched (3,741 moves and 3,217 requests), and every chart was valid XML.
+- Odd numbers, names, headings and line ends, all four separators, and the edges of the options.
+- Files that were doubled, swapped, cut short or piped in, and `--out` through links and onto an input.
+- Two charts in Chromium: the example, and a 24-hour day, both with overtime.
+- 50,000 agents with 20 moves and 100h (about 2 s), and the largest load in all 96 quarters (0.5 s).
+
+### Bugs, worst first
+1. **A mistake is blamed on a good line.** Line 3 of this roster lacks its semicolon:
+
+       name;shift
+       Smith, Ana;08:00-16:00
+       Lee, Bo 08:00-16:00
+       Roy, Cy;08:00-16:00
+
+   By rule 7 in NOTES.md, line 3 should be reported, as it is when the names have no commas. The program exits with 1, but says of line 2 that "this row has more cells than there are headings". Line 2 is right, and mending line 3 alone gets the file accepted. The same happens with tabs or bars, and with a row that's just `Lee, Bo`. Among 30 such rows, a slip on line 12 was blamed on line 2, and one on line 27 was reported rightly.
+
+2. **A heading with accented capitals is garbled in the captions.** With the calls `10:00,0.5` and `10:15,0`, and this roster:
+
+       name,shift,FRÜHSTÜCK
+       Ana,08:00-16:00,10:00-10:15 (10:00-10:30)
+
+   the caption should have `frühstück` or `FRÜHSTÜCK`, since leads paste it into messages. The list and the chart both say `Ana, frÜhstÜck: 10:00–10:15 → 10:15–10:30`. Likewise, `DÉJEUNER` becomes `dÉjeuner`.
+
+### For the owner to decide
+These follow the rules as they're written, but could hurt a user. I saw each of them.
+
+1. **Should last night's hours count toward the longest day?** On a 00:00-24:00 forecast, README.md says to enter last night's 22:00-06:00 as 00:00-06:00. With 0.5 calls a quarter until 10:00, available hours of 22:00-10:00 and `--overtime 6h`, Ana is asked to stay on until 10:00. That's 12 hours at a stretch, under a limit of 10. If she also has a row for the coming night, the two add up to 14 hours, and she's asked for nothing.
+2. **Should a minimum run through time that other requests cover?** With 1 call at 12:00, then 0.5 a quarter until 16:00, and `--overtime 8h --min-request 4h`, Ana and Ben (08:00-12:00, available 08:00-18:00) are both asked for 12:00–16:00. Ben is needed for 15 minutes of his four hours. Yet with `30m`, a quarter that's five agents short gets nobody to stay on if the next has no calls. That half is the open question in NOTES.md.
+3. **Should a shift typed in 12-hour time be caught?** `9:00-5:00` is read as 20 hours. On an 18:00-20:00 forecast, someone who left at five is counted throughout, and no shortage shows.
+4. **Should grouped thousands be refused in more places?** `10:00,1,200` under `time,calls,note`, or under `time,calls,`, is one call. `1.200` between tabs or bars is 1.2 calls. Each gives a need of 2 with no warning, where 1,200 calls need 372.
+5. **Should a target below 1 be refused?** `--target 0.8` means 0.8%. It turned a forecast that was one agent-hour short into one with no shortage, and the list doesn't give the target. The message for `--target 80%` invites it, by asking for "a number, such as 0.5 or 1e-8".
+6. **Should a short last row be refused?** A roster that's cut off after `Ana,08:00-16:00`, under `name,shift,break`, is accepted, and Ana is counted through the break that was lost.
+
+Two limits that the owner has already settled can still hurt:
+- Shifts have no dates, and that now reaches overtime. On an 08:00-20:00 forecast with `--longest 12h`, tonight's 22:00-08:00 (available 22:00-10:00) is taken as last night's, and asked to "stay on: 08:00–10:00".
+- `O'Neil` and `O’Neil` are two people, so one row is counted during the other's break.
