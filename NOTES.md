@@ -1,7 +1,7 @@
 # Notes
 
 ## Open questions
-- **May a request be padded to the minimum with time that isn't short?** The ticket for `--min-request` gives an end the whole minimum on its first block's relief, but rule 9 says that every block covers a short minute. Rule 9 is kept, so such an end is passed over. With `30m`, if only 16:00-16:15 is short, nobody who leaves at 16:00 is asked to stay on. Padding would cover that quarter, but rule 9 would then hold only for each request, and not for each block.
+None.
 
 ## Rules that must always hold
 1. The need is the smallest whole number of agents that meets the target under Erlang C.
