@@ -77,6 +77,24 @@ test "a target that makes no sense is refused" with scenarios {
   })
 }
 
+fn target_out_of_range() -> CommandResult {
+  refusal(2, "--target: must be a percentage such as 80, above 1 and below 100 (see --help)")
+}
+
+fn unreadable_target() -> CommandResult {
+  refusal(2, "--target: must be a percentage such as 80, with no % sign (see --help)")
+}
+
+test "a target of 0.8 isn't taken for 0.8%, and 80% is told to be 80" with scenarios {
+  (typed, refused) = each(("0.8", target_out_of_range()), ("80%", unreadable_target()))
+  with_tool(() => {
+    write_file("calls.csv", "time,calls\n10:00,1\n10:15,1\n10:30,1\n10:45,1\n")
+    write_file("roster.csv", "name,shift\nAna,08:00-16:00\n")
+    expect run_command("calls.csv roster.csv --handling 270s --target {typed} --within 20s --list")
+      == refused
+  })
+}
+
 // Each quarter is 368 pixels wide, from 64.
 test "a move is drawn from the shortage to the surplus, with its effect" with scenarios {
   with_tool(() => {
