@@ -95,6 +95,32 @@ test "a target of 0.8 isn't taken for 0.8%, and 80% is told to be 80" with scena
   })
 }
 
+type Tenths = Int where 11 <= it <= 999
+
+test "however a share of calls is typed, it's charted as meant or refused" (tenths: Tenths)
+    with scenarios {
+  percent = F64(tenths) / 10.0
+  command = "calls.csv roster.csv --handling 3m --within 20s --target"
+  with_tool(() => {
+    expect run_command("{command} {percent}").stdout.contains("to answer {percent}% of calls")
+    for fraction in ["{F64(tenths) / 1000.0}", "{tenths}e-3"] {
+      expect run_command("{command} {fraction}") == target_out_of_range()
+    }
+
+    for typed in ["{percent}%", "{percent}/100", "0,{tenths.zero_pad(3)}"] {
+      expect run_command("{command} {typed}") == unreadable_target()
+    }
+  })
+}
+
+test "a target of 1 could mean every call, but one just above it is a percentage" with scenarios {
+  command = "calls.csv roster.csv --handling 3m --within 20s --target"
+  with_tool(() => {
+    expect run_command("{command} 1") == target_out_of_range()
+    expect run_command("{command} 1.0001").stdout.contains("to answer 1.0001% of calls")
+  })
+}
+
 // Each quarter is 368 pixels wide, from 64.
 test "a move is drawn from the shortage to the surplus, with its effect" with scenarios {
   with_tool(() => {
