@@ -19,7 +19,6 @@ None.
 ## Other rules
 - A quarter with no calls needs nobody. Any other needs more agents than its load in erlangs, however long callers may wait.
 - A target that's met exactly is met. The share of late calls gets one part in a trillion of slack, besides the rounding of the target as it was typed, so that rounding can't decide a tie.
-- The target has to be above 0% and below 100%, since no number of agents reaches 100% under the formula.
 - A quarter whose calls would keep over a million agents busy is refused as a mistake.
 - Days have no clock changes, so a forecast that skips or repeats an hour is refused.
 - A name may have several shifts if they don't overlap. Names are compared without case, invisible characters, or the kind and number of spaces between their words, and one with nothing to see is missing.

@@ -6,7 +6,10 @@
 pub const max_load = 1_000_000.0
 pub type Load = F64 where 0.0 <= it <= max_load
 
-pub type Percent = F64 where 0.0 < it < 100.0, "must be above 0 and below 100"
+// A target of 1 or less was probably meant as a fraction, and would hide the shortage.
+pub type Percent = F64
+  where 1.0 < it < 100.0, "must be a percentage such as 80, above 1 and below 100"
+
 pub type HandlingTime = Duration where it > 0s, "must be above 0"
 pub type WaitTime = Duration where it >= 0s, "can't be negative"
 

@@ -23,16 +23,16 @@ test "the textbook example" {
 
 test "no calls need nobody, and any calls need somebody" {
   expect need(0.0, 3m, 99.0, 0s) == 0
-  expect need(0.001, 3m, 1.0, 1h) == 1
+  expect need(0.001, 3m, 1.0001, 1h) == 1
 }
 
 test "however long callers may wait, the agents have to outpace the calls" {
-  expect need(50.0, 3m, 1.0, 1000h) == 11
+  expect need(50.0, 3m, 1.0001, 1000h) == 11
 }
 
 // A lone agent is busy for a share of the time that equals the load.
 test "a target that's met exactly is met" {
-  calls = each(1..100)
+  calls = each(1..99)
   expect need(F64(calls), 9s, Percent(F64(100 - calls)), 0s) == 1
   expect need(F64(calls), 9s, Percent(F64(100 - calls) + 0.0001), 0s) == 2
 }
@@ -60,7 +60,7 @@ fn textbook_service_level(agents: Int, load: F64, wait: F64, handling: F64) -> F
 
 type FewCalls = Int where 1 <= it <= 500
 type Seconds = Int where 1 <= it <= 900
-type WholePercent = Int where 1 <= it <= 99
+type WholePercent = Int where 2 <= it <= 99
 
 test "the need meets the textbook's formula, and one fewer doesn't" (
   calls: FewCalls,

@@ -122,8 +122,17 @@ fn run(options: Options) {
   }
 }
 
+// For a number that it can't read, cli suggests 0.5, which is no target.
+fn reworded(error: cli.Error) -> cli.Error {
+  if error.reason is :bad_float and error.name.unquoted() == "--target" {
+    cli.invalid("coverage", "--target: must be a percentage such as 80, with no % sign")
+  } else {
+    error
+  }
+}
+
 fn main() -> u8 {
-  options = cli.read<Options>("coverage") catch e { return cli.report(e) }
+  options = cli.read<Options>("coverage") catch e { return cli.report(reworded(e)) }
   run(options) catch failure {
     return io.report(failure.exit_code, "coverage: {system.unquoted_line(failure.message)}")
   }

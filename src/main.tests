@@ -65,8 +65,14 @@ test "a file that can't be read or written is reported" with scenarios {
 
 test "a target that makes no sense is refused" with scenarios {
   (options, message) = each(
-    ("--handling 3m --target 100 --within 20s", "--target: must be above 0 and below 100"),
-    ("--handling 3m --target 0 --within 20s", "--target: must be above 0 and below 100"),
+    (
+      "--handling 3m --target 100 --within 20s",
+      "--target: must be a percentage such as 80, above 1 and below 100",
+    ),
+    (
+      "--handling 3m --target 0 --within 20s",
+      "--target: must be a percentage such as 80, above 1 and below 100",
+    ),
     ("--handling 0s --target 80 --within 20s", "--handling: must be above 0"),
   )
 
