@@ -661,6 +661,34 @@ test "available hours that miss their shift are reported with their line" with s
   })
 }
 
+// Rows for `count` quarters from this hour, with the same calls in each.
+fn steady_calls(hour: Int, count: Size, calls: Str) -> Text {
+  List.filled_by(count, at => "{sample.shown_time(60 * hour + 15 * at)},{calls}").join("\n")
+}
+
+test "someone who works 9:00-5:00 isn't counted all evening" with scenarios {
+  with_tool(() => {
+    expect listed(steady_calls(18, 8, "0.5"), ["Ben,08:00-16:00", "Ana,9:00-5:00"], "") == refusal(
+      1,
+      "roster.csv:3: \"9:00-5:00\" looks like 12-hour time, so use 24-hour time such as 09:00-17:30",
+    )
+  })
+}
+
+test "night, whole-day and morning shifts aren't taken for 12-hour time" with scenarios {
+  shifts = [
+    "Ana,13:00-01:00", "Ben,12:00-00:59", "Cy,00:00-24:00", "Dee,1:00-9:00", "Eve,22:00-6:00",
+  ]
+  with_tool(() => {
+    write_file("calls.csv", "time,calls\n18:00,15\n")
+    write_file("roster.csv", "name,shift\n{shifts.join("\n")}\n")
+    expect run_command("calls.csv roster.csv --handling 270s --target 1.5 --within 20s --list")
+      == CommandResult {
+        stdout: "Agent-hours: 0.5 short, 0.5 after moves, 0.5 after 0 of overtime\n",
+      }
+  })
+}
+
 test "with --list, --out saves the same chart, and nothing is printed if it can't" with scenarios {
   with_tool(() => {
     command = "calls.csv roster.csv {target} --overtime 1h"
