@@ -22,6 +22,9 @@ pub fn read(text: Str, day: Span) -> List<Shift> {
   }
 
   claim if succeeds { has_no_double_shift(result) }
+  claim if succeeds {
+    every shift in result { not could_mean_afternoon(shift.span) }
+  }
 
   file = sheet.read(text)
   name_column = file.column("name")

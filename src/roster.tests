@@ -36,6 +36,29 @@ test "a night shift starts in the forecast if it can, and otherwise before it" {
   expect read("name,shift\nAna,22:00-06:00\nAna,00:00-06:00\n", whole_day)[1].span == hours(0, 6)
 }
 
+test "a shift is refused just if a 12-hour clock has both its times, and it ends before it starts" {
+  // Each hour's first and last minutes.
+  times = List.filled_by(48, at => at / 2 * 60 + at % 2 * 59)
+  digits = each(1, 2)
+  for start in times {
+    for end in times.filter(time => time != start) {
+      cell = [start, end]
+        .map(time => "{(time / 60).zero_pad(digits)}:{(time % 60).zero_pad(2)}")
+        .join("-")
+      if end < start and [start, end].all(time => 1 <= time / 60 <= 12) {
+        expect mistake_in("Ana,{cell}").starts_with("2: \"{cell}\" looks like 12-hour time")
+      } else {
+        expect mistake_in("Ana,{cell}") == "none"
+      }
+    }
+  }
+}
+
+test "available hours may run from one morning into the next" {
+  text = "name,shift,available\nAna,9:00-17:00,9:00-7:00\n"
+  expect read(text, whole_day)[0].available == hours(9, 31)
+}
+
 test "nobody can work two shifts at once" {
   expect mistake_in("Ana,9:00-17:00\nANA,16:59-20:00") == "3: ANA already works 09:00–17:00"
 }

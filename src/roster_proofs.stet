@@ -22,6 +22,13 @@ pub spec fn has_no_double_shift(shifts: [Shift]) -> Bool {
   }
 }
 
+// A 12-hour clock has both of the shift's times, and it runs past midnight. So its agent may have
+// gone home twelve hours before its end.
+spec fn could_mean_afternoon(shift: Span) -> Bool {
+  (start, end) = (shift.start.floor_mod(24 * 60), shift.end.floor_mod(24 * 60))
+  1 <= start / 60 <= 12 and 1 <= end / 60 <= 12 and end < start
+}
+
 // If the clock shows a time within a break that's written in a row, then that row's agent isn't
 // counted, whichever day the shift and the break were placed on.
 pub proof fn nobody_is_counted_during_a_written_break(
