@@ -39,6 +39,7 @@ pub fn read(text: Str, day: Span) -> List<Shift> {
   for at, row in file.rows {
     invariant matches_rows(shifts, file, file.rows[..at], day)
     invariant has_no_double_shift(shifts)
+    invariant every earlier in shifts { not could_mean_afternoon(earlier.span) }
     invariant every earlier in shifts {
       worked.get(earlier.person) is some(known) and known.has(earlier.span)
     }
@@ -92,6 +93,11 @@ fn read_shift(
   cell = row.cells[shift_column]
   written = clock.parse_span(cell)
     else fail Mistake { line: row.line, message: "\"{cell}\" isn't a shift such as 09:00-17:30" }
+  if looks_like_12_hour_time(written) {
+    message = "\"{cell}\" looks like 12-hour time, so use 24-hour time such as 09:00-17:30"
+    fail Mistake { line: row.line, message }
+  }
+
   span = written.first_from(day.end - clock.minutes_per_day)
   available = if available_column is some(column) {
     read_available(row.cells[column], span, row.line)
@@ -100,6 +106,11 @@ fn read_shift(
   }
 
   Shift { name, person, span, available, breaks: [] }
+}
+
+// 9:00-5:00 is read as a span from 9:00 to 29:00, which would keep its agent on duty all night.
+fn looks_like_12_hour_time(written: Span) -> Bool {
+  written.start < 13 * 60 and written.end >= 25 * 60
 }
 
 fn read_available(cell: Str, shift: Span, line: Int) -> Span {

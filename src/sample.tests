@@ -146,6 +146,10 @@ fn shift_span(edit rng: Rng, hours: Span, grain: Int) -> Span {
       (time_between(edit rng, hours.end - 30, hours.end + 60, grain) - start).clamp(15, longest)
   }
 
+  // A shift that could be in 12-hour time is a slip.
+  (from, to) = (shown_time(start), shown_time(start + length))
+  if "01:00" <= to < from <= "12:59" { return shift_span(edit rng, hours, grain) }
+
   Span { start, end: start + length }
 }
 
@@ -328,6 +332,7 @@ pub table Slip         | is_in_roster: Bool | words: Str {
   too_many_calls       | false              | "over a million agents"
   no_name              | true               | "the name is missing"
   bad_shift            | true               | "isn't a shift"
+  twelve_hour_shift    | true               | "use 24-hour time"
   bad_break            | true               | "isn't a break"
   early_break          | true               | "isn't inside the shift"
   late_break           | true               | "isn't inside the shift"
@@ -360,6 +365,7 @@ pub fn with_slip(edit rng: Rng, given: Day, slip: Slip) -> (Text, Int) {
     :too_many_calls => rows[at][1] = "5000001"
     :no_name => rows[at][0] = ""
     :bad_shift => rows[at][1] = shown_time(start)
+    :twelve_hour_shift => rows[at][1] = times(7 * 60 + rng.below(360), 25 * 60 + rng.below(360))
     :bad_break => rows[at][2 + rng.below(3)] = "later"
     :early_break => rows[at][2] = times(start - 1, start + 5)
     :late_break => rows[at][2] = times(end - 5, end + 1)
