@@ -689,6 +689,21 @@ test "night, whole-day and morning shifts aren't taken for 12-hour time" with sc
   })
 }
 
+test "Elif isn't asked to stay on into the shift of ELİF" with scenarios {
+  shifts = ["Elif,08:00-16:00,08:00-20:00", "ELİF,17:00-21:00,"]
+  expect_list(steady_calls(16, 16, "3"), shifts, "--overtime 4h", [
+    "Agent-hours: 9 short, 9 after moves, 9 after 0 of overtime",
+  ])
+}
+
+test "Νίκος and ΝΙΚΟΣ are one person, but José and Jose are two" with scenarios {
+  shifts = ["José,08:00-16:00", "Jose,08:00-16:00", "Νίκος,08:00-16:00", "ΝΙΚΟΣ,09:00-17:00"]
+  with_tool(() => {
+    expect listed("10:00,1\n10:15,1", shifts, "")
+      == refusal(1, "roster.csv:5: ΝΙΚΟΣ already works 08:00–16:00")
+  })
+}
+
 test "with --list, --out saves the same chart, and nothing is printed if it can't" with scenarios {
   with_tool(() => {
     command = "calls.csv roster.csv {target} --overtime 1h"
