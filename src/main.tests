@@ -245,7 +245,7 @@ test "from the two files, the chart gives the model's numbers and moves" (seed: 
       pause = shift.breaks[move.pause]
 
       // It follows words that aren't ASCII.
-      mark = if shift.name == "Chloé" { "\u{200e}" } else { "" }
+      mark = if shift.name.is_ascii() { "" } else { "\u{200e}" }
       "{shift.name}{mark}</tspan>, {pause.label}: {sample.shown_span(pause.span)} → {sample.shown_span(move.to)}"
     })
 

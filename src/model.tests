@@ -131,9 +131,9 @@ pub fn Day.best_moves(self, limit: Int) -> List<Move> {
   chosen
 }
 
-// The shifts of the person in this row. The samples' spellings of a name differ only in case.
+// The shifts of the person in this row. A sample says who's who before it spells their names.
 pub fn own_shifts(shifts: [Shift], row: Int) -> List<Shift> {
-  shifts.filter(shift => shift.name.equals_no_case_ascii(shifts[row].name))
+  shifts.filter(shift => shift.person == shifts[row].person)
 }
 
 pub fn minutes_in(shifts: [Shift]) -> Int { shifts.sum(shift => shift.span.end - shift.span.start) }

@@ -13,8 +13,15 @@ pub const calls_for_need: List<Text> = [
   "0", "0.5", "2.5", "5.5", "9.5", "13.5", "17.5", "21.5", "26", "30", "34.5",
 ]
 
-const people: List<Text> = ["Ana B", "Bo", "Chloé", "Dev, Jr", "Elif", "Femi", "Grace", "Hugo"]
+const people: List<Text> = ["Ana B", "Bo", "Chloé", "Dev, Jr", "Elif", "Yılmaz", "Νίκος", "Hugo"]
 const break_headings: List<Text> = ["tea", "lunch", "rest"]
+
+table other_spelling(person: Str) -> Text {
+  "Elif"   => "ELİF"
+  "Yılmaz" => "YILMAZ"
+  "Νίκος"  => "ΝΙΚΟΣ"
+  else     => person.upper_ascii()
+}
 
 // The day often runs past midnight, and may be 24 hours long. Its needs are near the numbers
 // present, so that moves often compete.
@@ -67,7 +74,7 @@ fn day_with_offers(edit rng: Rng) -> Day {
     span = Span { start, end: time_between(edit rng, start + grain, start + 120, grain) }
     person = people[rng.below(people.size)]
     if shifts.all(other => other.person != person or is_apart(other.span, span)) {
-      name = if rng.chance(0.3) { person.lower_ascii() } else { person }
+      name = if rng.chance(0.3) { other_spelling(person) } else { person }
       shifts.push(Shift {
         name,
         person,
@@ -377,7 +384,7 @@ pub fn with_slip(edit rng: Rng, given: Day, slip: Slip) -> (Text, Int) {
     }
     :double_shift => {
       last_minute = min(end, given.end()) - 1
-      name = shift.name.upper_ascii().replace(" ", "  ")
+      name = other_spelling(shift.person).replace(" ", "  ")
       at += 1 + rng.below(rows.size - at)
       rows.insert(at, [name, times(last_minute, last_minute + 60), "", "", ""])
     }
