@@ -15,13 +15,14 @@ None.
 9. Every block of overtime covers a minute that's short, whichever moves I take.
 10. Whichever moves and requests I take, no minute's shortage is created or deepened, and nobody is counted twice or on a break.
 11. No request is shorter than the minimum.
+12. Nobody is counted twice under spellings that the rules for names make one name.
 
 ## Other rules
 - A quarter with no calls needs nobody. Any other needs more agents than its load in erlangs, however long callers may wait.
 - A target that's met exactly is met. The share of late calls gets one part in a trillion of slack, besides the rounding of the target as it was typed, so that rounding can't decide a tie.
 - A quarter whose calls would keep over a million agents busy is refused as a mistake.
 - Days have no clock changes, so a forecast that skips or repeats an hour is refused.
-- A name may have several shifts if they don't overlap. Names are compared without case, invisible characters, or the kind and number of spaces between their words, and one with nothing to see is missing.
+- A name may have several shifts if they don't overlap. Names are compared without case, invisible or control characters, or the kind and number of spaces between their words, and one with nothing to see is missing. Tabs and line breaks are spaces. Each row's name is shown in its own spelling.
 - A break has to be inside its window, and the window inside its shift. Breaks may touch, before or after a move, but can't overlap.
 - Moves are chosen one at a time. The next is the one with the most relief, which is the shortage that the earlier moves leave, added up over the forecast's minutes in which its agent comes back. Any relief counts, even if no quarter's number changes. A tie goes to the move over the fewest minutes, then to the first in the roster by row and by column, and then to the earlier time. They stop only at the limit, or when no move is left that's legal, safe and helpful.
 - A move takes its agent off duty only in minutes that had a spare agent before any move, so swaps and chains of moves aren't suggested. No two moves use the same spare agent in the same minute. Minutes that are in both the old break and the new one need none.

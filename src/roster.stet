@@ -6,6 +6,8 @@ import ./clock { Span }
 import ./coverage
 import ./sheet { Mistake, Row, Sheet }
 
+const dot_above = '\u{307}'
+
 // The whole break has to fit in `window`. A break that can't be moved is its own window.
 pub data Break { label: Text, span: Span, window: Span }
 
@@ -70,10 +72,28 @@ pub fn read(text: Str, day: Span) -> List<Shift> {
 fn person_named(name: Str) -> Text {
   var visible = ""
   for char in name.chars {
-    if not unicode.is_default_ignorable(char) { visible.push_char(char) }
+    is_invisible = unicode.is_default_ignorable(char) or unicode.category(char) is :control
+    if char.is_space() or not is_invisible { visible.push_char(char) }
   }
 
-  unicode.name_key(unicode.words(visible).join(" "))
+  without_marks_of_case(unicode.name_key(unicode.words(visible).join(" ")))
+}
+
+// Removes what a change of case can add or lose: the dot on an i, since Turkish pairs i with İ and
+// ı with I, and the accents on Greek letters. `key` is in lower case.
+fn without_marks_of_case(key: Str) -> Text {
+  var plain = "", base: Char = ' '
+  for char in unicode.nfd(key).replace("ı", "i").chars {
+    if unicode.category(char) is not :nonspacing_mark {
+      base = char
+    } else if (base == 'i' and char == dot_above) or unicode.script(base) is :greek {
+      continue
+    }
+
+    plain.push_char(char)
+  }
+
+  plain
 }
 
 // The shift has no breaks yet.
