@@ -400,6 +400,33 @@ test "a slip on any line is reported with that line, and nothing is drawn" (seed
   })
 }
 
+test "a title, or a separator that's missing, isn't blamed on a good row" with scenarios {
+  (name, text, report) = each(
+    (
+      "roster.csv",
+      "Friday roster\nname,shift\nAna,08:00-16:00\n",
+      "1: no column is headed \"name\"",
+    ),
+    (
+      "roster.csv",
+      "name,shift lunch\nAna,08:00-16:00,12:00-12:30\n",
+      "1: no column is headed \"shift\"",
+    ),
+    ("calls.csv", "time calls\n10:00,1\n", "1: no column is headed \"time\""),
+    (
+      "roster.csv",
+      "name;shift\nSmith, Ana;08:00-16:00\nLee, Bo 08:00-16:00\nRoy, Cy;08:00-16:00\n",
+      "3: \"\" isn't a shift such as 09:00-17:30",
+    ),
+  )
+
+  with_tool(() => {
+    write_file("calls.csv", "time,calls\n10:00,1\n10:15,1\n")
+    write_file(name, text)
+    expect run_command("calls.csv roster.csv {target} --list") == refusal(1, "{name}:{report}")
+  })
+}
+
 // Puts a quotation mark before one cell and after one in a later row. Either may replace its cell.
 fn with_stray_quotes(edit rng: random.Rng, given: sample.Table) -> Text {
   var rows = given.map(row => row.map(cell => cell.replace(",", "")))
