@@ -16,6 +16,7 @@ None.
 10. Whichever moves and requests I take, no minute's shortage is created or deepened, and nobody is counted twice or on a break.
 11. No request is shorter than the minimum.
 12. Nobody is counted twice under spellings that the rules for names make one name.
+13. A missing heading is reported at the line of the headings, and never blamed on a row.
 
 ## Other rules
 - A quarter with no calls needs nobody. Any other needs more agents than its load in erlangs, however long callers may wait.
@@ -40,6 +41,7 @@ None.
 - `--out` can't name one of the two input files.
 - In the panel of present minus needed, every shortage and surplus is at least two pixels high, however small it is on that scale.
 - A quoted cell may have several lines. But if one has a time between separators, as a row does, the cell is refused as a pair of stray quotation marks. So is a heading of several lines, if another heading is just a time or a span, or if no row has as many cells as the headings, as a spreadsheet's would.
-- Cells may be separated by commas, semicolons, tabs or bars. A fraction has a point, and thousands aren't grouped. Between semicolons, a number such as 1.200 is refused, since it could be either.
+- Above the headings, a row is empty if it's empty with any of the four separators. If no separator gives both headings, the one that gives the most says which is missing. If a stray quotation mark or carriage return keeps that row from being read at all, both are named. A row that lacks the headings' separator is reported at its own line.
+- A fraction has a point, and thousands aren't grouped. Between semicolons, a number such as 1.200 is refused, since it could be either.
 - A caption's times read from left to right, whatever script the name and the heading are in. In the list, the invisible mark that does this follows only words in a right-to-left script.
 - A title or a caption that may be too wide for the chart is set smaller, and never shortened.

@@ -6,6 +6,7 @@ import ./sheet { Mistake, Row, Sheet }
 
 pub const quarter_minutes = 15
 const max_quarters = clock.minutes_per_day / quarter_minutes
+const required_headings = ["time", "calls"]
 
 pub data Demand { span: Span, calls: F64, need: Size }
 
@@ -21,10 +22,11 @@ pub spec fn is_quarter_of(start: Int, at: Int, span: Span) -> Bool {
 
 pub fn read(text: Str, target: erlang.Target) -> Forecast {
   claim if succeeds {
-    sheet.read(text) returns file and matches_rows(result.quarters, file, file.rows, target)
+    sheet.read(text, required_headings) returns file
+      and matches_rows(result.quarters, file, file.rows, target)
   }
 
-  file = sheet.read(text)
+  file = sheet.read(text, required_headings)
   time_column = file.column("time")
   calls_column = file.column("calls")
 

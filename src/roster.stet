@@ -6,6 +6,7 @@ import ./clock { Span }
 import ./coverage
 import ./sheet { Mistake, Row, Sheet }
 
+const required_headings = ["name", "shift"]
 const dot_above = '\u{307}'
 
 // The whole break has to fit in `window`. A break that can't be moved is its own window.
@@ -20,7 +21,7 @@ pub data Shift { name: Text, person: Text, span: Span, available: Span, breaks: 
 // one.
 pub fn read(text: Str, day: Span) -> List<Shift> {
   claim if succeeds {
-    sheet.read(text) returns file and matches_rows(result, file, file.rows, day)
+    sheet.read(text, required_headings) returns file and matches_rows(result, file, file.rows, day)
   }
 
   claim if succeeds { has_no_double_shift(result) }
@@ -28,7 +29,7 @@ pub fn read(text: Str, day: Span) -> List<Shift> {
     every shift in result { not could_mean_afternoon(shift.span) }
   }
 
-  file = sheet.read(text)
+  file = sheet.read(text, required_headings)
   name_column = file.column("name")
   shift_column = file.column("shift")
   available_column: Int? = if file.headings.has("available") {

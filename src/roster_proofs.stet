@@ -38,9 +38,9 @@ pub proof fn nobody_is_counted_during_a_written_break(
   at: Size,
   column: Size,
 ) {
-  require sheet.read(text) returns _ and read(text, day) returns _
+  require sheet.read(text, required_headings) returns _ and read(text, day) returns _
 
-  spec file = sheet.read(text)
+  spec file = sheet.read(text, required_headings)
 
   require at < file.rows.size and column < file.headings.size
   require holds_breaks(file.headings[column])

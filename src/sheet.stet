@@ -3,6 +3,8 @@ import csv
 import unicode
 import ./clock
 
+const separators: [csv.Separator; 4] = [',', ';', '\t', '|']
+
 // A mistake in one of the user's files.
 pub data Mistake { line: Int, message: Text }
 
@@ -25,24 +27,28 @@ pub fn decode(bytes: [u8]) -> Text {
   fail Mistake { line: at + 1, message: "this line isn't UTF-8, so save the file as CSV UTF-8" }
 }
 
-// Empty rows are left out, and short ones are filled with empty cells.
-pub fn read(text: Str) -> Sheet {
-  separator = csv.guess_separator(text)
-  var reader = csv.reader(text, separator)
+// The first row that isn't empty has to have the `required` headings. Empty rows are left out, and
+// short ones are filled with empty cells.
+pub fn read(text: Str, required: [Str]) -> Sheet {
+  (lines_above, body) = from_headings(text)
+  separator = separator_for(body, required, lines_above + 1)
+  var reader = csv.reader_with_blank_lines(body, separator)
   var rows = List<Row>(), has_tall_heading = false
-  while (reader.next() catch e { fail Mistake { line: e.line, message: "{e.kind.message()}" } }) {
-    if reader.row.any(cell => holds_a_row(cell, separator)) { fail stray_quote(reader.line) }
+  while (reader.next() catch e {
+    fail Mistake { line: lines_above + e.line, message: "{e.kind.message()}" }
+  }) {
+    line = lines_above + reader.line
+    if reader.row.any(cell => holds_a_row(cell, separator)) { fail stray_quote(line) }
 
     if rows.is_empty() { has_tall_heading = reader.row.any(cell => cell.has('\n')) }
     cells: List<Text> = reader.row.map(cell => copy unicode.trim(cell))
-    if cells.any(cell => not cell.is_empty()) { rows.push(Row { line: reader.line, cells }) }
+    if not is_empty_row(cells) { rows.push(Row { line, cells }) }
   }
 
-  if rows.is_empty() { fail Mistake { line: 1, message: "the file is empty" } }
   top = rows.remove(0)
   if has_tall_heading and has_extra_headings(top, rows) { fail stray_quote(top.line) }
 
-  headings = top.cells.map(heading => heading.lower_ascii())
+  headings = top.cells.map(cell => heading_in(cell))
   for edit row in rows {
     if row.cells.size > headings.size {
       fail Mistake { line: row.line, message: "this row has more cells than there are headings" }
@@ -54,6 +60,64 @@ pub fn read(text: Str) -> Sheet {
   Sheet { separator, heading_line: top.line, headings, rows }
 }
 
+// Returns the number of lines above the first row that isn't empty, and the text from that row on.
+fn from_headings(text: Str) -> (Int, Str) {
+  var lines_above = 0, rest = text.trim_prefix("\u{feff}")
+  while not rest.is_empty() {
+    height = empty_row_height(rest) else return (lines_above, rest)
+    for _ in 0..height { rest = rest.cut('\n').1 else "" }
+    lines_above += height
+  }
+
+  fail Mistake { line: 1, message: "the file is empty" }
+}
+
+// The number of lines in the text's first row, if it's empty with one of the separators.
+fn empty_row_height(text: Str) -> Int? {
+  for separator in separators {
+    if first_row(text, separator) is some(cells) and is_empty_row(cells) {
+      return 1 + cells.sum(cell => cell.count("\n"))
+    }
+  }
+
+  none
+}
+
+// The first separator with which the text's first row, on `line`, has the `required` headings. If
+// there's none, the one that comes closest says which heading is missing.
+fn separator_for(text: Str, required: [Str], line: Int) -> csv.Separator {
+  var misses = List<List<Str>>()
+  for separator in separators {
+    cells = first_row(text, separator) else continue
+    missing = required.filter(heading => not cells.any(cell => heading_in(cell) == heading))
+    if missing.is_empty() { return separator }
+    misses.push(missing)
+  }
+
+  closest = misses.min_by(missing => missing.size) else {
+    names = required.map(heading => "\"{heading}\"").join(" and ")
+    message = "expected the headings {names}, but found a stray quote or carriage return"
+    fail Mistake { line, message }
+  }
+
+  fail missing_heading(closest[0], line)
+}
+
+// Returns none if the row isn't CSV with this separator.
+fn first_row(text: Str, separator: csv.Separator) -> List<Text>? {
+  var reader = csv.reader_with_blank_lines(text, separator)
+  _ = reader.next() catch _ { return none }
+  reader.row
+}
+
+fn is_empty_row(cells: [Text]) -> Bool { cells.all(cell => unicode.trim(cell).is_empty()) }
+
+fn heading_in(cell: Str) -> Text { unicode.trim(cell).lower_ascii() }
+
+fn missing_heading(heading: Str, line: Int) -> Mistake {
+  Mistake { line, message: "no column is headed \"{heading}\"" }
+}
+
 // Two stray quotation marks, such as ditto marks, make one cell of all that's between them. Every
 // row of our files has a time or a span between its separators, which a name or a note seldom has.
 fn holds_a_row(cell: Str, separator: csv.Separator) -> Bool {
@@ -62,9 +126,11 @@ fn holds_a_row(cell: Str, separator: csv.Separator) -> Bool {
   })
 }
 
-// If the first mark is in a heading, the cells after the second pass for more headings.
+// If the first mark is in a heading, the cells after the second pass for more headings. A row of
+// one cell is no sign of that, as it lacks its separator, and is to be reported at its own line.
 fn has_extra_headings(top: Row, rows: [Row]) -> Bool {
-  top.cells.any(cell => is_time_or_span(cell)) or rows.all(row => row.cells.size < top.cells.size)
+  top.cells.any(cell => is_time_or_span(cell))
+    or rows.all(row => 1 < row.cells.size < top.cells.size)
 }
 
 fn stray_quote(line: Int) -> Mistake {
@@ -89,8 +155,7 @@ pub fn Sheet.column(self, heading: Str) -> Int {
     fail Mistake { line: @heading_line, message: "two columns are headed \"{heading}\"" }
   }
 
-  @headings.find_where(each => each == heading)
-    else fail Mistake { line: @heading_line, message: "no column is headed \"{heading}\"" }
+  @headings.find_where(each => each == heading) else fail missing_heading(heading, @heading_line)
 }
 
 // The row's cell under this heading.
@@ -100,28 +165,49 @@ pub spec fn Sheet.cell(self, row: Row, heading: Str) -> Str {
 }
 
 test "a spreadsheet's habits are accepted" {
-  sheet = read("\u{feff}Name; Shift\r\n\r\n Ana ;9:00-17:00\r\n;\r\nBo\r\n")
+  sheet = read("\u{feff}Name; Shift\r\n\r\n Ana ;9:00-17:00\r\n;\r\nBo\r\n", ["name", "shift"])
   expect sheet.column("name") == 0 and sheet.column("shift") == 1
   expect sheet.rows
     == [Row { line: 3, cells: ["Ana", "9:00-17:00"] }, Row { line: 5, cells: ["Bo", ""] }]
 }
 
 test "a line break in a cell counts toward the lines after it" {
-  expect read("name\n\"Ana\nB\"\nBo\n").rows.map(row => row.line) == [2, 4]
+  expect read("name\n\"Ana\nB\"\nBo\n", ["name"]).rows.map(row => row.line) == [2, 4]
 }
 
 test "a name, a note or a break may take several lines" {
   cell = each("Dev,\nJr", "sale at\n09:15\nso busy, maybe", "12:00-12:30\n(11:00-14:00)")
-  expect read("a,b\n1,\"{cell}\"\n").rows == [Row { line: 2, cells: ["1", cell] }]
+  expect read("a,b\n1,\"{cell}\"\n", ["a", "b"]).rows == [Row { line: 2, cells: ["1", cell] }]
 }
 
 test "a heading may take several lines" {
-  expect read("name,\"lunch\n12:00-14:00\",tea\nAna,,\n").headings.size == 3
+  expect read("name,\"lunch\n12:00-14:00\",tea\nAna,,\n", ["name"]).headings.size == 3
 }
 
 test "a broken file is refused" {
-  expect read("\n") fails Mistake { line: 1, .. }
-  expect read("a,b\n1,2\n1,2,3\n") fails Mistake { line: 3, .. }
-  expect read("a,b\n1,\"2\n") fails Mistake { line: 2, .. }
-  expect read("\na,b,A\n").column(each("a", "c")) fails Mistake { line: 2, .. }
+  expect read("\n", ["a", "b"]) fails Mistake { line: 1, .. }
+  expect read("a,b\n1,2\n1,2,3\n", ["a", "b"]) fails Mistake { line: 3, .. }
+  expect read("a,b\n1,\"2\n", ["a", "b"]) fails Mistake { line: 2, .. }
+  expect read("\na,b,A\n", ["a", "b"]).column(each("a", "c")) fails Mistake { line: 2, .. }
+}
+
+test "the separator is the first of comma, semicolon, tab and bar that gives the headings" {
+  (top, separator) =
+    each(("a|b|\ta\tb\t;a;b;,a,b", ','), ("a|b|\ta\tb\t;a;b", ';'), ("a|b|\ta\tb", '\t'))
+  expect Char(read("{top}\n1|2\n3|4\n", ["a", "b"]).separator) == separator
+}
+
+test "empty rows above the headings don't decide the separator, but count toward the lines" {
+  above = ",,\n\n|\n"
+  expect read("{above}a;b\n1;2\n", ["a", "b"]).rows == [Row { line: 5, cells: ["1", "2"] }]
+  expect read("{above}a;b\n1;\"2\n", ["a", "b"]) fails Mistake { line: 5, .. }
+  expect read(above, ["a", "b"]) fails Mistake { line: 1, message: "the file is empty" }
+}
+
+test "headings that aren't CSV with any separator are reported at their line" {
+  top = each("\"Friday\" roster\na,b", "a,b,\"c", "a,b\r1,2")
+  expect read("\n{top}\n1,2\n", ["a", "b"]) fails Mistake {
+    line: 2,
+    message: "expected the headings \"a\" and \"b\", but found a stray quote or carriage return",
+  }
 }
