@@ -731,6 +731,29 @@ test "Νίκος and ΝΙΚΟΣ are one person, but José and Jose are two" with
   })
 }
 
+test "FRÜHSTÜCK isn't garbled in the list or the chart" with scenarios {
+  pause = "10:00-10:15 (10:00-10:30)"
+  times = "10:00–10:15 → 10:15–10:30"
+  with_tool(() => {
+    write_file("calls.csv", "time,calls\n10:00,1\n10:15,0\n")
+    write_file(
+      "roster.csv",
+      "name,shift,FRÜHSTÜCK,Déjeuner\nAna,08:00-16:00,{pause},\nBen,08:00-16:00,,{pause}\n",
+    )
+
+    options = "--handling 270s --target 80 --within 20s --list --out day.svg"
+    expect run_command("calls.csv roster.csv {options}") == CommandResult {
+      stdout: "Ana, FRÜHSTÜCK: {times}\nBen, déjeuner: {times}\n"
+        + "Agent-hours: 0.5 short, 0 after moves, 0 after 0 of overtime\n",
+    }
+
+    expect elements(read_file("day.svg") else panic("the chart was saved"), "tspan", "name") == [
+      ">Ana</tspan>, FRÜHSTÜCK\u{200e}: {times}</text>",
+      ">Ben</tspan>, déjeuner\u{200e}: {times}</text>",
+    ]
+  })
+}
+
 test "with --list, --out saves the same chart, and nothing is printed if it can't" with scenarios {
   with_tool(() => {
     command = "calls.csv roster.csv {target} --overtime 1h"
