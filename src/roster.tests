@@ -21,6 +21,28 @@ test "every other column holds breaks, which may have windows" {
     == [Shift { name: "Ana", person: "ana", span: hours(9, 17), available: hours(9, 17), breaks }]
 }
 
+fn label_under(heading: Str) -> Text {
+  read("name,shift,{heading}\nAna,9:00-17:00,10:00-10:15\n", whole_day)[0].breaks[0].label
+}
+
+test "a heading with any capital outside A to Z labels its breaks as it's written" {
+  for code in 0x80..0x20000 {
+    char = Char.of(u32(code)) else continue
+    if unicode.lower_char(char) != char { expect label_under("Tea {char}") == "Tea {char}" }
+  }
+
+  expect label_under("TE\u{301}") == "TE\u{301}"
+}
+
+test "any other heading labels them in lower case" {
+  for code in 0..0x20000 {
+    char = Char.of(u32(code)) else continue
+    if unicode.is_lower(char) { expect label_under("TEA {char}") == "tea {char}" }
+  }
+
+  expect label_under("Te\u{301} 休憩 2") == "te\u{301} 休憩 2"
+}
+
 test "a roster may be empty, and a person may work a split shift" {
   expect read("name,shift\n", whole_day).is_empty()
   expect read("name,shift\nAna,9:00-12:00\nAna,12:00-15:00\n", whole_day).size == 2
