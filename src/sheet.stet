@@ -8,7 +8,7 @@ const separators: [csv.Separator; 4] = [',', ';', '\t', '|']
 // A mistake in one of the user's files.
 pub data Mistake { line: Int, message: Text }
 
-// The headings are in lower case, and neither they nor the cells have spaces around them.
+// The headings are as `heading_in` gives them, and the cells have no spaces around them.
 pub type Sheet {
   pub readonly separator: csv.Separator,
   pub readonly heading_line: Int,
@@ -112,7 +112,20 @@ fn first_row(text: Str, separator: csv.Separator) -> List<Text>? {
 
 fn is_empty_row(cells: [Text]) -> Bool { cells.all(cell => unicode.trim(cell).is_empty()) }
 
-fn heading_in(cell: Str) -> Text { unicode.trim(cell).lower_ascii() }
+// A heading with a capital outside A to Z keeps its case, even if an accent was typed apart from
+// its letter. The others are put in lower case.
+fn heading_in(cell: Str) -> Text {
+  written = unicode.trim(cell)
+  keeps_case = has_other_capital(written) or has_other_capital(unicode.nfc(written))
+  if keeps_case { written } else { written.lower_ascii() }
+}
+
+fn has_other_capital(text: Str) -> Bool {
+  text.char_list().any(char => {
+    is_capital = unicode.is_upper(char) or unicode.category(char) is :titlecase_letter
+    is_capital and char is not 'A'..='Z'
+  })
+}
 
 fn missing_heading(heading: Str, line: Int) -> Mistake {
   Mistake { line, message: "no column is headed \"{heading}\"" }
