@@ -3,8 +3,7 @@ import ./clock { Span }
 import ./forecast
 import ./picture { between, elements, line_values, number, shaded }
 import ./roster { Shift }
-
-const usual = Target { percent: 80.0, wait: 20s, handling: 3m }
+import ./sample
 
 type Agents = Int where 0 <= it <= 40
 data Level { need: Agents, present: Agents }
@@ -35,7 +34,7 @@ test "the lines and the shading read back as the numbers" (levels: Levels) {
     if level.present > level.need { surpluses.push((at, level.need, level.present)) }
   }
 
-  svg = draw("Tomorrow", usual, day_of(levels))
+  svg = draw("Tomorrow", sample.target, day_of(levels))
   agents = between(svg, ">Agents</text>", "class='heading'")
   expect shaded(agents, "shortage", levels.size) == shortages
   expect shaded(agents, "surplus", levels.size) == surpluses
@@ -51,7 +50,7 @@ test "the lines and the shading read back as the numbers" (levels: Levels) {
 
 test "the words give the day's numbers" {
   levels = [(3, 2), (5, 2), (1, 4), (2, 0)].map(((need, present)) => Level { need, present })
-  svg = draw("Tomorrow", usual, day_of(levels))
+  svg = draw("Tomorrow", sample.target, day_of(levels))
   expect between(svg, "y='72'>", "<")
     == "Short in 3 of 4 quarter hours, by 1.5 agent-hours in all. The worst is 09:15–09:30, with 2 present and 5 needed."
   expect svg.contains("<title>09:30–09:45: calls 2.5, needed 1, present 4</title>")
@@ -61,7 +60,7 @@ test "the words give the day's numbers" {
 }
 
 test "a quiet day has no shortage, and a title can't add markup" {
-  svg = draw("<b> & co", usual, day_of([Level { need: 0, present: 0 }]))
+  svg = draw("<b> & co", sample.target, day_of([Level { need: 0, present: 0 }]))
   expect svg.contains("Every quarter hour has the agents that it needs.")
   expect svg.contains(">&lt;b&gt; &amp; co<") and not svg.contains("<b>")
 }
@@ -69,7 +68,7 @@ test "a quiet day has no shortage, and a title can't add markup" {
 test "each run of shortages is labeled under its deepest bar" {
   levels =
     [(3, 2), (5, 2), (1, 4), (2, 0), (1, 0)].map(((need, present)) => Level { need, present })
-  gaps = picture.panel_of(draw("Tomorrow", usual, day_of(levels)), "Present minus needed")
+  gaps = picture.panel_of(draw("Tomorrow", sample.target, day_of(levels)), "Present minus needed")
   bars = elements(gaps, "rect", "shortage bar")
   labels = elements(gaps, "text", "depth middle")
   expect labels.size == 2
@@ -87,7 +86,7 @@ fn red_and_blue(svg: Str, class: Str) -> (Int, Int) {
 }
 
 test "shortages are red and surpluses blue, and the legend names what's drawn" {
-  svg = draw("Tomorrow", usual, day_of([Level { need: 1, present: 0 }]))
+  svg = draw("Tomorrow", sample.target, day_of([Level { need: 1, present: 0 }]))
   (shortage, surplus) = (red_and_blue(svg, "shortage"), red_and_blue(svg, "surplus"))
   expect shortage.0 > shortage.1 and surplus.1 > surplus.0
 
@@ -102,7 +101,7 @@ test "shortages are red and surpluses blue, and the legend names what's drawn" {
 
 test "a small shortage shows beside a large surplus" {
   outlook = day_with([498, 369], [496, 496])
-  gaps = picture.panel_of(draw("Tomorrow", usual, outlook), "Present minus needed")
+  gaps = picture.panel_of(draw("Tomorrow", sample.target, outlook), "Present minus needed")
   first = outlook.coverage.quarters[0]
   expect picture.visible_shading(gaps, "shortage", first.span, outlook.coverage.day) >= 1.5
 }
@@ -114,7 +113,7 @@ test "at any scale, each shortage and surplus shows, and nothing else is shaded"
   present = List.filled_by(count, _ => Size(rng.below([3, 30, 300][rng.below(3)])))
   outlook = day_with(needs, present)
 
-  gaps = picture.panel_of(draw("Tomorrow", usual, outlook), "Present minus needed")
+  gaps = picture.panel_of(draw("Tomorrow", sample.target, outlook), "Present minus needed")
   at = rng.below(count)
   span = outlook.coverage.quarters[at].span
   for (shade, is_due) in [
@@ -131,7 +130,7 @@ test "whatever its words, a title is in the margins, and a short one has its ful
 ) {
   var rng = random.new(seed)
   words = picture.measurable_words(edit rng, 150)
-  title = elements(draw(words, usual, day_with([0], [0])), "text", "title")[0]
+  title = elements(draw(words, sample.target, day_with([0], [0])), "text", "title")[0]
   expect plot.px(picture.extent(title, 24.0).1) <= right
   if words.char_count() <= 40 {
     expect not title.contains(" font-size=") or number(title, "font-size") == 24.0

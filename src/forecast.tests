@@ -1,12 +1,12 @@
-const usual = erlang.Target { percent: 80.0, wait: 20s, handling: 3m }
+import ./sample
 
 fn mistake_in(text: Str) -> Text {
-  _ = read(text, usual) catch e { return "{e.line}: {e.message}" }
+  _ = read(text, sample.target) catch e { return "{e.line}: {e.message}" }
   "none"
 }
 
 test "each quarter gets its need, and the day may run past midnight" {
-  forecast = read("calls,time,note\n50,23:30,rush\n0,23:45\n0.5,0:00\n", usual)
+  forecast = read("calls,time,note\n50,23:30,rush\n0,23:45\n0.5,0:00\n", sample.target)
   expect forecast.day == Span { start: 1410, end: 1455 }
   expect forecast.quarters.map(quarter => (quarter.span.start, quarter.span.end, quarter.need))
     == [(1410, 1425, 14), (1425, 1440, 0), (1440, 1455, 1)]
@@ -35,7 +35,7 @@ test "other mistakes" {
 test "a forecast is at most a day" {
   var text = "time,calls\n"
   for quarter in 0..96 { text.add("{clock.time_text(360 + quarter * 15)},1\n") }
-  expect read(text, usual).day == Span { start: 360, end: 1800 }
+  expect read(text, sample.target).day == Span { start: 360, end: 1800 }
   expect mistake_in("{text}06:00,1\n") == "98: the forecast is longer than a day"
 }
 
@@ -69,7 +69,7 @@ test "however a spreadsheet groups the thousands, calls are read right or refuse
   (separator, mark) =
     each((",", ","), ("\t", ","), (";", "."), (";", " "), (";", "\u{a0}"), (";", "'"))
   text = "time{separator}calls\n09:00{separator}\"{calls.with_commas().replace(",", mark)}\"\n"
-  expect (read(text, usual).quarters[0].calls == F64(calls)) catch e {
+  expect (read(text, sample.target).quarters[0].calls == F64(calls)) catch e {
     calls >= 1000 and e.line == 2
   }
 }
@@ -77,8 +77,8 @@ test "however a spreadsheet groups the thousands, calls are read right or refuse
 test "a fraction that can't be thousands is read" {
   (cell, calls) =
     each(("1.2", 1.2), ("1.25", 1.25), ("1.2000", 1.2), ("0.125", 0.125), ("1200.125", 1200.125))
-  expect read("time;calls\n09:00;{cell}\n", usual).quarters[0].calls == calls
-  expect read("time,calls\n09:00,1.200\n", usual).quarters[0].calls == 1.2
+  expect read("time;calls\n09:00;{cell}\n", sample.target).quarters[0].calls == calls
+  expect read("time,calls\n09:00,1.200\n", sample.target).quarters[0].calls == 1.2
 }
 
 test "a quotation mark in the headings can't swallow the first quarter" {

@@ -1,7 +1,6 @@
 // Tries both files' headings and separators, among punctuation that could pass for a separator.
 import random { Rng }
 import ./clock { Span }
-import ./erlang
 import ./forecast
 import ./roster
 import ./sample
@@ -70,7 +69,7 @@ fn Draft.file(self, edit rng: Rng) -> sample.File {
 // The number of rows that the program finds in the text.
 fn Draft.rows_read(self, text: Str) -> Int {
   if @is_roster { return roster.read(text, Span { start: 0, end: 1440 }).size }
-  forecast.read(text, erlang.Target { percent: 80.0, wait: 20s, handling: 3m }).quarters.size
+  forecast.read(text, sample.target).quarters.size
 }
 
 fn Draft.mistake_in(self, text: Str) -> Mistake {

@@ -7,7 +7,7 @@ import ./picture { between, elements, number, shaded }
 import ./plot
 import ./sample
 
-const target = "--handling 3m --target 80 --within 20s"
+const target = sample.target_options
 
 // The needs are 1, 2 and 0.
 fn with_tool(scene: fn()) {
@@ -222,7 +222,7 @@ fn with_drawn_day(seed: u64, check: fn(model.Day, List<moves.Move>, Str)) {
   with_tool(() => {
     write_file("calls.csv", sample.file(edit rng, sample.calls_table(edit rng, day)).text)
     write_file("roster.csv", sample.file(edit rng, sample.roster_table(edit rng, day)).text)
-    result = run_command("calls.csv roster.csv {sample.target} --moves {limit}")
+    result = run_command("calls.csv roster.csv {target} --moves {limit}")
     expect result.stderr == "" and result.exit_code == 0
     check(day, day.best_moves(limit), result.stdout)
   })
@@ -392,7 +392,7 @@ test "a slip on any line is reported with that line, and nothing is drawn" (seed
       (text, line) = sample.with_slip(edit rng, day, slip)
       write_file("bad.csv", text)
       files = if slip.is_in_roster { "calls.csv bad.csv" } else { "bad.csv roster.csv" }
-      result = run_command("{files} {sample.target}")
+      result = run_command("{files} {target}")
       expect result.exit_code == 1 and result.stdout == ""
       expect result.stderr.starts_with("coverage: bad.csv:{line}: ")
       expect result.stderr.contains(slip.words)
@@ -446,8 +446,7 @@ test "wherever quotation marks stray, a file is refused or has all its rows" (se
   while day.shifts.is_empty() { day = sample.day(edit rng) }
 
   calls = with_stray_quotes(edit rng, sample.calls_table(edit rng, day))
-  usual = erlang.Target { percent: 80.0, wait: 20s, handling: 3m }
-  expect (forecast.read(calls, usual).quarters.size == day.needs.size) catch _ { true }
+  expect (forecast.read(calls, sample.target).quarters.size == day.needs.size) catch _ { true }
 
   shifts = with_stray_quotes(edit rng, sample.roster_table(edit rng, day))
   expect (roster.read(shifts, day.hours()).size == day.shifts.size) catch _ { true }
@@ -910,7 +909,7 @@ fn with_offered_day(seed: u64, check: fn(Offered, Str)) {
 
     check(
       Offered { day, moved, requests: day.best_requests(moved, limits) },
-      "calls.csv roster.csv {sample.target} {options}",
+      "calls.csv roster.csv {target} {options}",
     )
   })
 }

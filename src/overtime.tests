@@ -1,5 +1,4 @@
 import random
-import ./erlang
 import ./forecast
 import ./model
 import ./moves
@@ -151,7 +150,7 @@ test "no choice of moves and requests overworks anyone or deepens a shortage" (s
   var rng = random.new(seed)
   (day, limits) = sample.day_and_limits(edit rng, has_minimum: each(false, true))
   calls = sample.file(edit rng, sample.calls_table(edit rng, day)).text
-  expected = forecast.read(calls, erlang.Target { percent: 80.0, wait: 20s, handling: 3m })
+  expected = forecast.read(calls, sample.target)
   moved = moves.suggest(Coverage(day.shifts, expected), 5)
   requests = suggest(Coverage(moves.apply(day.shifts, moved), expected), limits)
 

@@ -1,14 +1,17 @@
 // Makes up a day, and writes its two files in the ways that a person or a spreadsheet might.
 import random { Rng }
 import ./clock { Span }
+import ./erlang { Target }
 import ./model { Day }
 import ./overtime { Limits }
 import ./roster { Break, Shift }
 
-// The calls that need 0, 1, 2 … agents for this target. They were worked out apart from this
-// program, from the textbook's formula.
-pub const target = "--handling 3m --target 80 --within 20s"
+// The target that most tests use, and the options that ask for it.
+pub const target = Target { percent: 80.0, wait: 20s, handling: 3m }
+pub const target_options = "--handling 3m --target 80 --within 20s"
 
+// The calls that need 0, 1, 2 … agents for that target. They were worked out apart from this
+// program, from the textbook's formula.
 pub const calls_for_need: List<Text> = [
   "0", "0.5", "2.5", "5.5", "9.5", "13.5", "17.5", "21.5", "26", "30", "34.5",
 ]
