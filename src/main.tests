@@ -2,85 +2,55 @@
 import random
 import server/scenarios { CommandResult, check_all_or_nothing, read_file, run_command, write_file }
 import ./clock { Span }
+import ./command { Inputs, refusal, small_day, steady_calls }
 import ./model
 import ./picture { between, elements, number, shaded }
 import ./plot
 import ./sample
 
-const target = sample.target_options
-
-// The needs are 1, 2 and 0.
-fn with_tool(scene: fn()) {
-  files = [
-    ("calls.csv", "time,calls\n09:00,0.5\n09:15,2\n09:30,0\n"),
-    ("roster.csv", "name,shift,break\nAna,9:00-12:00,9:15-9:30 (9:00-10:00)\nBo,9:15-9:45\n"),
-  ]
-
-  scenarios.run(main, autostart: false, files: files.map(x => (x.0, x.1.bytes)), scene)
-}
-
-fn refusal(exit_code: u8, message: Str) -> CommandResult {
-  CommandResult { exit_code, stderr: "coverage: {message}\n" }
-}
+// Where the output goes
 
 test "the chart is printed, or saved" with scenarios {
-  with_tool(() => {
-    printed = run_command("calls.csv roster.csv {target}")
-    expect printed.exit_code == 0 and printed.stderr == ""
-    expect printed.stdout.starts_with("<svg ") and printed.stdout.ends_with("</svg>\n")
-    expect printed.stdout.contains("80% of calls within 20s when the average call takes 180s")
+  printed = small_day.printed()
+  expect printed.starts_with("<svg ") and printed.ends_with("</svg>\n")
+  expect printed.contains("80% of calls within 20s when the average call takes 180s")
+  expect small_day.run_and_read("-o day.svg") == (CommandResult {}, printed)
+}
 
-    expect run_command("calls.csv roster.csv {target} -o day.svg") == CommandResult {}
-    expect read_file("day.svg") == printed.stdout
-  })
+test "with --list, --out saves the same chart, and nothing is printed if it can't" with scenarios {
+  (result, svg) = small_day.run_and_read("--overtime 1h --list -o day.svg")
+  expect result == small_day.run("--overtime 1h --list")
+  expect svg == small_day.printed("--overtime 1h")
+  expect small_day.run("--overtime 1h --list -o x/day.svg")
+    == refusal(3, "couldn't write the chart: \"x/day.svg\": no such file or folder")
 }
 
 test "whatever fails, a saved chart is the old one or the new one" with scenarios {
-  with_tool(() => {
+  small_day.on_machine(() => {
     write_file("day.svg", "yesterday")
-    check_all_or_nothing("calls.csv roster.csv {target} -o day.svg")
-  })
-}
-
-test "a mistake is reported with its file and line, and nothing is drawn" with scenarios {
-  with_tool(() => {
-    write_file("bad.csv", "time,calls,name,shift\n09:00,lots,,\n")
-    expect run_command("bad.csv roster.csv {target}")
-      == refusal(1, "bad.csv:2: \"lots\" isn't a number of calls such as 12 or 12.5")
-    expect run_command("calls.csv bad.csv {target} -o day.svg")
-      == refusal(1, "bad.csv:2: the name is missing")
-    expect read_file("day.svg") is none
+    check_all_or_nothing(small_day.arguments("-o day.svg"))
   })
 }
 
 test "a file that can't be read or written is reported" with scenarios {
-  with_tool(() => {
-    expect run_command("x roster.csv {target}") == refusal(2, "\"x\": no such file or folder")
-    expect run_command("calls.csv roster.csv {target} -o ./roster.csv")
-      == refusal(2, "--out would overwrite roster.csv")
-    expect run_command("calls.csv roster.csv {target} -o x/day.svg")
-      == refusal(3, "couldn't write the chart: \"x/day.svg\": no such file or folder")
+  expect small_day.run("-o ./roster.csv") == refusal(2, "--out would overwrite roster.csv")
+  expect small_day.run("-o x/day.svg")
+    == refusal(3, "couldn't write the chart: \"x/day.svg\": no such file or folder")
+  small_day.on_machine(() => {
+    expect run_command("x roster.csv {small_day.target}")
+      == refusal(2, "\"x\": no such file or folder")
   })
 }
 
-test "a target that makes no sense is refused" with scenarios {
-  (options, message) = each(
-    (
-      "--handling 3m --target 100 --within 20s",
-      "--target: must be a percentage such as 80, above 1 and below 100",
-    ),
-    (
-      "--handling 3m --target 0 --within 20s",
-      "--target: must be a percentage such as 80, above 1 and below 100",
-    ),
-    ("--handling 0s --target 80 --within 20s", "--handling: must be above 0"),
-  )
+// The target
 
-  with_tool(() => {
-    result = run_command("calls.csv roster.csv {options}")
-    expect result.exit_code == 2 and result.stdout == ""
-    expect result.stderr.contains(message)
-  })
+fn expect_wrong_option(result: CommandResult, message: Str) {
+  expect result.exit_code == 2 and result.stdout == ""
+  expect result.stderr.contains(message)
+}
+
+fn run_with_percent(typed: Str) -> CommandResult {
+  Inputs { ..small_day, target: "--handling 3m --within 20s" }.run("--target {typed}")
 }
 
 fn target_out_of_range() -> CommandResult {
@@ -91,14 +61,22 @@ fn unreadable_target() -> CommandResult {
   refusal(2, "--target: must be a percentage such as 80, with no % sign (see --help)")
 }
 
+test "a target that makes no sense is refused" with scenarios {
+  for typed in ["100", "0"] { expect run_with_percent(typed) == target_out_of_range() }
+  instant = Inputs { ..small_day, target: "--handling 0s --target 80 --within 20s" }
+  expect_wrong_option(instant.run(), "--handling: must be above 0")
+}
+
 test "a target of 0.8 isn't taken for 0.8%, and 80% is told to be 80" with scenarios {
   (typed, refused) = each(("0.8", target_out_of_range()), ("80%", unreadable_target()))
-  with_tool(() => {
-    write_file("calls.csv", "time,calls\n10:00,1\n10:15,1\n10:30,1\n10:45,1\n")
-    write_file("roster.csv", "name,shift\nAna,08:00-16:00\n")
-    expect run_command("calls.csv roster.csv --handling 270s --target {typed} --within 20s --list")
-      == refused
-  })
+  var inputs = command.of_rows(steady_calls(10, 4, "1"), ["Ana,08:00-16:00"], "name,shift")
+  inputs.target = "--handling 270s --target {typed} --within 20s"
+  expect inputs.run("--list") == refused
+}
+
+test "a target of 1 could mean every call, but one just above it is a percentage" with scenarios {
+  expect run_with_percent("1") == target_out_of_range()
+  expect run_with_percent("1.0001").stdout.contains("to answer 1.0001% of calls")
 }
 
 type Tenths = Int where 11 <= it <= 999
@@ -106,24 +84,55 @@ type Tenths = Int where 11 <= it <= 999
 test "however a share of calls is typed, it's charted as meant or refused" (tenths: Tenths)
     with scenarios {
   percent = F64(tenths) / 10.0
-  command = "calls.csv roster.csv --handling 3m --within 20s --target"
-  with_tool(() => {
-    expect run_command("{command} {percent}").stdout.contains("to answer {percent}% of calls")
-    for fraction in ["{F64(tenths) / 1000.0}", "{tenths}e-3"] {
-      expect run_command("{command} {fraction}") == target_out_of_range()
-    }
+  expect run_with_percent("{percent}").stdout.contains("to answer {percent}% of calls")
+  for fraction in ["{F64(tenths) / 1000.0}", "{tenths}e-3"] {
+    expect run_with_percent(fraction) == target_out_of_range()
+  }
 
-    for typed in ["{percent}%", "{percent}/100", "0,{tenths.zero_pad(3)}"] {
-      expect run_command("{command} {typed}") == unreadable_target()
-    }
-  })
+  for typed in ["{percent}%", "{percent}/100", "0,{tenths.zero_pad(3)}"] {
+    expect run_with_percent(typed) == unreadable_target()
+  }
 }
 
-test "a target of 1 could mean every call, but one just above it is a percentage" with scenarios {
-  command = "calls.csv roster.csv --handling 3m --within 20s --target"
+// The other options
+
+test "--title sets the heading" with scenarios {
+  svg = small_day.printed("--title Monday")
+  expect between(elements(svg, "text", "title")[0], ">", "<") == "Monday"
+}
+
+test "a budget or a longest day that's out of range is refused" with scenarios {
+  (option, message) = each(
+    ("--overtime 100h1s", "--overtime: must be from 0 to 100h"),
+    ("--overtime=-1h", "--overtime has to be a length of time"),
+    ("--longest 0", "--longest: must be above 0 and at most 24h"),
+    ("--longest 24h1s", "--longest: must be above 0 and at most 24h"),
+  )
+
+  expect_wrong_option(small_day.run(option), message)
+}
+
+test "a minimum that isn't 1 to 16 whole blocks is refused, even without a budget" with scenarios {
+  minimum = each("0", "5m", "14m59s", "15m1s", "15m1ms", "20m", "4h1s", "4h15m")
+  budget = each("", "--overtime 1h")
+  expect_wrong_option(
+    small_day.run("--list --min-request {minimum} {budget}"),
+    "--min-request: must be a whole number of 15-minute blocks",
+  )
+}
+
+const target = sample.target_options
+
+fn with_tool(scene: fn()) { small_day.on_machine(scene) }
+
+test "a mistake is reported with its file and line, and nothing is drawn" with scenarios {
   with_tool(() => {
-    expect run_command("{command} 1") == target_out_of_range()
-    expect run_command("{command} 1.0001").stdout.contains("to answer 1.0001% of calls")
+    write_file("bad.csv", "time,calls,name,shift\n09:00,lots,,\n")
+    expect run_command("bad.csv roster.csv {target}")
+      == refusal(1, "bad.csv:2: \"lots\" isn't a number of calls such as 12 or 12.5")
+    expect run_command("calls.csv bad.csv {target} -o day.svg")
+      == refusal(1, "bad.csv:2: the name is missing")
+    expect read_file("day.svg") is none
   })
 }
 
@@ -161,13 +170,6 @@ test "five moves are suggested unless --moves says otherwise" with scenarios {
     write_file("roster.csv", "name,shift,break\n{rows.join("")}")
     expect run_command("calls.csv roster.csv {target}{option}").stdout.count("class='arrow'")
       == arrows
-  })
-}
-
-test "--title sets the heading" with scenarios {
-  with_tool(() => {
-    svg = run_command("calls.csv roster.csv {target} --title Monday").stdout
-    expect between(elements(svg, "text", "title")[0], ">", "<") == "Monday"
   })
 }
 
@@ -687,11 +689,6 @@ test "available hours that miss their shift are reported with their line" with s
   })
 }
 
-// Rows for `count` quarters from this hour, with the same calls in each.
-fn steady_calls(hour: Int, count: Size, calls: Str) -> Text {
-  List.filled_by(count, at => "{sample.shown_time(60 * hour + 15 * at)},{calls}").join("\n")
-}
-
 test "someone who works 9:00-5:00 isn't counted all evening" with scenarios {
   with_tool(() => {
     expect listed(steady_calls(18, 8, "0.5"), ["Ben,08:00-16:00", "Ana,9:00-5:00"], "") == refusal(
@@ -750,31 +747,6 @@ test "FRÜHSTÜCK isn't garbled in the list or the chart" with scenarios {
       ">Ana</tspan>, FRÜHSTÜCK\u{200e}: {times}</text>",
       ">Ben</tspan>, déjeuner\u{200e}: {times}</text>",
     ]
-  })
-}
-
-test "with --list, --out saves the same chart, and nothing is printed if it can't" with scenarios {
-  with_tool(() => {
-    command = "calls.csv roster.csv {target} --overtime 1h"
-    expect run_command("{command} --list -o day.svg") == run_command("{command} --list")
-    expect read_file("day.svg") == run_command(command).stdout
-    expect run_command("{command} --list -o x/day.svg")
-      == refusal(3, "couldn't write the chart: \"x/day.svg\": no such file or folder")
-  })
-}
-
-test "a budget or a longest day that's out of range is refused" with scenarios {
-  (option, message) = each(
-    ("--overtime 100h1s", "--overtime: must be from 0 to 100h"),
-    ("--overtime=-1h", "--overtime has to be a length of time"),
-    ("--longest 0", "--longest: must be above 0 and at most 24h"),
-    ("--longest 24h1s", "--longest: must be above 0 and at most 24h"),
-  )
-
-  with_tool(() => {
-    result = run_command("calls.csv roster.csv {target} {option}")
-    expect result.exit_code == 2 and result.stdout == ""
-    expect result.stderr.contains(message)
   })
 }
 
@@ -873,16 +845,6 @@ test "the best first block wins, even if another minimum has more relief" with s
   ])
 }
 
-test "a minimum that isn't 1 to 16 whole blocks is refused, even without a budget" with scenarios {
-  minimum = each("0", "5m", "14m59s", "15m1s", "15m1ms", "20m", "4h1s", "4h15m")
-  budget = each("", "--overtime 1h")
-  with_tool(() => {
-    result = listed(late_calls, leavers, "--min-request {minimum} {budget}")
-    expect result.exit_code == 2 and result.stdout == ""
-    expect result.stderr.contains("--min-request: must be a whole number of 15-minute blocks")
-  })
-}
-
 test "a minimum changes nothing without a budget" with scenarios {
   minimum = each("15m", "1800s", "1h15m", "4h")
   with_tool(() => {
@@ -924,7 +886,7 @@ fn hours_in(minutes: [Int]) -> Text { agent_hours(minutes).cut(' ').0 }
 
 test "from the two files, the list gives the model's moves, requests and hours" (seed: u64)
     with scenarios {
-  with_offered_day(seed, (offered, command) => {
+  with_offered_day(seed, (offered, arguments) => {
     Offered { day, moved, requests } = offered
     var lines = moved.map(move => {
       shift = day.shifts[move.shift]
@@ -938,7 +900,7 @@ test "from the two files, the list gives the model's moves, requests and hours" 
         + " {hours_in(day.minute_shortages(moved, requests))} after {hours_in(requests.map(request => request.span.length()))} of overtime\n"
     )
 
-    expect run_command("{command} --list") == CommandResult { stdout: lines.join("\n") }
+    expect run_command("{arguments} --list") == CommandResult { stdout: lines.join("\n") }
   })
 }
 
@@ -1001,9 +963,9 @@ test "the agents panel has room for a number that overtime takes above all the o
 }
 
 test "each request's lane and each mark read back as the model's" (seed: u64) with scenarios {
-  with_offered_day(seed, (offered, command) => {
+  with_offered_day(seed, (offered, arguments) => {
     Offered { day, moved, requests } = offered
-    (svg, hours) = (run_command(command).stdout, day.hours())
+    (svg, hours) = (run_command(arguments).stdout, day.hours())
 
     agents = picture.panel_of(svg, "Agents")
     (before, after) = (day.headcounts(moved), day.headcounts(moved, requests))
@@ -1037,9 +999,9 @@ test "each request's lane and each mark read back as the model's" (seed: u64) wi
 
 test "overtime goes below the moves, lane by lane, and leaves the rest as it was" (seed: u64)
     with scenarios {
-  with_offered_day(seed, (offered, command) => {
-    svg = run_command(command).stdout
-    plain = run_command(command.cut_text(" --overtime").0).stdout
+  with_offered_day(seed, (offered, arguments) => {
+    svg = run_command(arguments).stdout
+    plain = run_command(arguments.cut_text(" --overtime").0).stdout
     expect not plain.contains("vertime")
     for class in ["column", "old", "new"] {
       expect elements(svg, "rect", class) == elements(plain, "rect", class)
