@@ -3,10 +3,10 @@ import random
 import server/scenarios { CommandResult, check_all_or_nothing, read_file, run_command, write_file }
 import ./clock { Span }
 import ./command { Inputs, refusal, small_day, steady_calls }
-import ./model
 import ./picture { between, elements, number, shaded }
 import ./plot
 import ./sample
+import ./trial { Trial, agent_hours, hours_in, move_caption, request_caption }
 
 // Where the output goes
 
@@ -216,82 +216,63 @@ test "damaged input is charted or refused, and never crashes" (
   })
 }
 
-// Makes up a day, writes its two files and runs the command on them.
-fn with_drawn_day(seed: u64, check: fn(model.Day, List<moves.Move>, Str)) {
-  var rng = random.new(seed)
-  day = sample.day(edit rng)
-  limit = [1, 2, 5, 20][rng.below(4)]
-  with_tool(() => {
-    write_file("calls.csv", sample.file(edit rng, sample.calls_table(edit rng, day)).text)
-    write_file("roster.csv", sample.file(edit rng, sample.roster_table(edit rng, day)).text)
-    result = run_command("calls.csv roster.csv {target} --moves {limit}")
-    expect result.stderr == "" and result.exit_code == 0
-    check(day, day.best_moves(limit), result.stdout)
-  })
-}
-
 test "from the two files, the chart gives the model's numbers and moves" (seed: u64)
     with scenarios {
-  with_drawn_day(seed, (day, best, svg) => {
-    present = day.headcounts([])
-    tooltips = List.filled_by(day.needs.size, at => {
-      span = sample.shown_span(day.quarter(at))
-      need = day.needs[at]
-      "{span}: calls {sample.calls_for_need[need]}, needed {need}, present {present[at]}"
-    })
-
-    expect svg.split_text("<g><title>").list()[1..].map(rest => copy rest.cut('<').0) == tooltips
-
-    captions = best.map(move => {
-      shift = day.shifts[move.shift]
-      pause = shift.breaks[move.pause]
-
-      // It follows words that aren't ASCII.
-      mark = if shift.name.is_ascii() { "" } else { "\u{200e}" }
-      "{shift.name}{mark}</tspan>, {pause.label}: {sample.shown_span(pause.span)} → {sample.shown_span(move.to)}"
-    })
-
-    expect elements(svg, "tspan", "name").map(name => copy between(name, ">", "</text>"))
-      == captions
+  Trial { day, inputs, options, moved, .. } = trial.without_overtime(seed)
+  svg = inputs.printed(options)
+  present = day.headcounts([])
+  tooltips = List.filled_by(day.needs.size, at => {
+    span = sample.shown_span(day.quarter(at))
+    need = day.needs[at]
+    "{span}: calls {sample.calls_for_need[need]}, needed {need}, present {present[at]}"
   })
+
+  expect svg.split_text("<g><title>").list()[1..].map(rest => copy rest.cut('<').0) == tooltips
+
+  captions = moved.map(move => {
+    name = day.shifts[move.shift].name
+    mark = if name.is_ascii() { "" } else { "\u{200e}" }
+    "{name}{mark}</tspan>{move_caption(day, move).trim_prefix(name)}"
+  })
+
+  expect elements(svg, "tspan", "name").map(name => copy between(name, ">", "</text>")) == captions
 }
 
 test "every panel reads back against the time labels, also past midnight" (seed: u64)
     with scenarios {
-  with_drawn_day(seed, (day, best, svg) => {
-    (hours, count) = (day.hours(), day.needs.size)
-    agents = picture.panel_of(svg, "Agents")
-    gaps = picture.panel_of(svg, "Present minus needed")
+  Trial { day, inputs, options, moved, .. } = trial.without_overtime(seed)
+  svg = inputs.printed(options)
+  (hours, count) = (day.hours(), day.needs.size)
+  agents = picture.panel_of(svg, "Agents")
+  gaps = picture.panel_of(svg, "Present minus needed")
 
-    labels = picture.time_labels(agents, hours)
-    expect not labels.is_empty() and picture.time_labels(gaps, hours) == labels
-    for (minute, label) in labels { expect label == sample.shown_time(minute) }
-    for minute in hours.start..=hours.end {
-      if minute % 60 == 0 { expect labels.any(label => label.0 == minute) }
-    }
+  labels = picture.time_labels(agents, hours)
+  expect not labels.is_empty() and picture.time_labels(gaps, hours) == labels
+  for (minute, label) in labels { expect label == sample.shown_time(minute) }
+  for minute in hours.start..=hours.end {
+    if minute % 60 == 0 { expect labels.any(label => label.0 == minute) }
+  }
 
-    expect picture.call_bars(picture.panel_of(svg, "Calls expected"), hours)
-      == List.filled_by(count, at => (day.quarter(at), sample.calls_for_need[day.needs[at]]))
-    expect elements(svg, "rect", "column").map(column => picture.span_of(column, hours))
-      == List.filled_by(count, at => day.quarter(at))
+  expect picture.call_bars(picture.panel_of(svg, "Calls expected"), hours)
+    == List.filled_by(count, at => (day.quarter(at), sample.calls_for_need[day.needs[at]]))
+  expect elements(svg, "rect", "column").map(column => picture.span_of(column, hours))
+    == List.filled_by(count, at => day.quarter(at))
 
-    (present, after) = (day.headcounts([]), day.headcounts(best))
-    all = List.filled_by(count, at => at)
-    expect picture.steps(agents, "need", hours) == all.map(at => (day.quarter(at), day.needs[at]))
-    expect picture.steps(agents, "present", hours) == all.map(at => (day.quarter(at), present[at]))
-    expect picture.steps(agents, "after", hours)
-      == all.filter(at => after[at] != present[at]).map(at => (day.quarter(at), after[at]))
-    expect agents.contains(">Present after moves<") == not best.is_empty()
+  (present, after) = (day.headcounts([]), day.headcounts(moved))
+  all = List.filled_by(count, at => at)
+  expect picture.steps(agents, "need", hours) == all.map(at => (day.quarter(at), day.needs[at]))
+  expect picture.steps(agents, "present", hours) == all.map(at => (day.quarter(at), present[at]))
+  expect picture.steps(agents, "after", hours)
+    == all.filter(at => after[at] != present[at]).map(at => (day.quarter(at), after[at]))
+  expect agents.contains(">Present after moves<") == not moved.is_empty()
 
-    short = all.filter(at => present[at] < day.needs[at])
-    spare = all.filter(at => present[at] > day.needs[at])
-    expect shaded(agents, "shortage", count) == short.map(at => (at, present[at], day.needs[at]))
-    expect shaded(agents, "surplus", count) == spare.map(at => (at, day.needs[at], present[at]))
-    expect shaded(gaps, "shortage bar", count)
-      == short.map(at => (at, present[at] - day.needs[at], 0))
-    expect shaded(gaps, "surplus bar", count)
-      == spare.map(at => (at, 0, present[at] - day.needs[at]))
-  })
+  short = all.filter(at => present[at] < day.needs[at])
+  spare = all.filter(at => present[at] > day.needs[at])
+  expect shaded(agents, "shortage", count) == short.map(at => (at, present[at], day.needs[at]))
+  expect shaded(agents, "surplus", count) == spare.map(at => (at, day.needs[at], present[at]))
+  expect shaded(gaps, "shortage bar", count)
+    == short.map(at => (at, present[at] - day.needs[at], 0))
+  expect shaded(gaps, "surplus bar", count) == spare.map(at => (at, 0, present[at] - day.needs[at]))
 }
 
 fn within(span: Span, hours: Span) -> Span {
@@ -300,85 +281,78 @@ fn within(span: Span, hours: Span) -> Span {
 
 test "each move's arrow runs from its old place to its new, in its window" (seed: u64)
     with scenarios {
-  with_drawn_day(seed, (day, best, svg) => {
-    (hours, lanes) = (day.hours(), picture.lanes(svg))
-    expect lanes.size == best.size
-    for at, lane in lanes {
-      move = best[at]
-      pause = day.shifts[move.shift].breaks[move.pause]
-      expect picture.span_of(lane.window, hours) == within(pause.window, hours)
-      expect picture.span_of(lane.from, hours) == within(pause.span, hours)
-      expect picture.span_of(lane.to, hours) == move.to
+  Trial { day, inputs, options, moved, .. } = trial.without_overtime(seed)
+  svg = inputs.printed(options)
+  (hours, lanes) = (day.hours(), picture.lanes(svg))
+  expect lanes.size == moved.size
+  for at, lane in lanes {
+    move = moved[at]
+    pause = day.shifts[move.shift].breaks[move.pause]
+    expect picture.span_of(lane.window, hours) == within(pause.window, hours)
+    expect picture.span_of(lane.from, hours) == within(pause.span, hours)
+    expect picture.span_of(lane.to, hours) == move.to
 
-      // A short arrow is stretched to 14 pixels, around the same middle.
-      (from, to) =
-        (picture.middle_of(within(pause.span, hours), hours), picture.middle_of(move.to, hours))
-      (tail, tip) = (lane.tail.0, lane.tip.0)
-      expect (tip > tail) == (move.to.start > pause.span.start)
-      expect ((tip - tail).abs() - max((to - from).abs(), 14.0)).abs() < 0.02
-      expect ((tail + tip) - (from + to)).abs() < 0.02
-    }
-  })
+    // A short arrow is stretched to 14 pixels, around the same middle.
+    (from, to) =
+      (picture.middle_of(within(pause.span, hours), hours), picture.middle_of(move.to, hours))
+    (tail, tip) = (lane.tail.0, lane.tip.0)
+    expect (tip > tail) == (move.to.start > pause.span.start)
+    expect ((tip - tail).abs() - max((to - from).abs(), 14.0)).abs() < 0.02
+    expect ((tail + tip) - (from + to)).abs() < 0.02
+  }
 }
 
 test "each move has a lane of its own, and a caption clear of its bars" (seed: u64) with scenarios {
-  with_drawn_day(seed, (_, _, svg) => {
-    var above = 794.0  // The lanes start here, under their heading.
-    for lane in picture.lanes(svg) {
-      top = number(lane.window, "y")
-      bottom = top + number(lane.window, "height")
-      expect number(lane.from, "y") == top and number(lane.to, "y") == top
-      expect lane.tail.1 == top - 1.0 and lane.tip.1 == top - 1.0
+  Trial { inputs, options, .. } = trial.without_overtime(seed)
+  svg = inputs.printed(options)
+  var above = 794.0  // The lanes start here, under their heading.
+  for lane in picture.lanes(svg) {
+    top = number(lane.window, "y")
+    bottom = top + number(lane.window, "height")
+    expect number(lane.from, "y") == top and number(lane.to, "y") == top
+    expect lane.tail.1 == top - 1.0 and lane.tip.1 == top - 1.0
 
-      // A letter is about 6 pixels wide and 10 high.
-      words = lane.caption.cut_text("'name'>").1?.replace("</tspan>", "") else panic("no name")
-      width = 6.0 * F64(words.char_count())
-      (x, y) = (number(lane.caption, "x"), number(lane.caption, "y"))
-      start = if lane.caption.starts_with(" end'") { x - width } else { x }
-      window_start = number(lane.window, "x")
-      is_beside =
-        start + width < window_start or start > window_start + number(lane.window, "width")
-      expect plot.left <= start and start + width <= plot.right
-      expect above < min(y, top) and y <= bottom
-      expect y < top or is_beside
-      above = bottom + 10.0
-    }
+    // A letter is about 6 pixels wide and 10 high.
+    words = lane.caption.cut_text("'name'>").1?.replace("</tspan>", "") else panic("no name")
+    width = 6.0 * F64(words.char_count())
+    (x, y) = (number(lane.caption, "x"), number(lane.caption, "y"))
+    start = if lane.caption.starts_with(" end'") { x - width } else { x }
+    window_start = number(lane.window, "x")
+    is_beside = start + width < window_start or start > window_start + number(lane.window, "width")
+    expect plot.left <= start and start + width <= plot.right
+    expect above < min(y, top) and y <= bottom
+    expect y < top or is_beside
+    above = bottom + 10.0
+  }
 
-    height = height_of(svg)
-    expect above < height
-    expect elements(svg, "text", "note").all(note => number(note, "y") < height)
-  })
-}
-
-// The minutes' shortages in hours, to the nearest hundredth.
-fn agent_hours(shortages: [Int]) -> Text {
-  hundredths = (shortages.sum() * 100 + 30) / 60
-  if hundredths == 100 { "1 agent-hour" } else { "{F64(hundredths) / 100.0} agent-hours" }
+  height = height_of(svg)
+  expect above < height
+  expect elements(svg, "text", "note").all(note => number(note, "y") < height)
 }
 
 test "the words give the shortage before and after the moves" (seed: u64) with scenarios {
-  with_drawn_day(seed, (day, best, svg) => {
-    (before, after) = (day.minute_shortages([]), day.minute_shortages(best))
-    summary = between(elements(svg, "text", "summary")[0], ">", "<")
-    if before.sum() == 0 {
-      expect summary == "Every quarter hour has the agents that it needs."
-    } else {
-      depths = before.chunks(15).map(minutes => minutes.max() else 0)
-      worst = depths.find(depths.max() else 0) else panic("the deepest is there")
-      quarters = if depths.size == 1 { "1 quarter hour" } else { "{depths.size} quarter hours" }
-      expect summary
-        == "Short in {depths.count(shortage => shortage > 0)} of {quarters},"
-          + " by {agent_hours(before)} in all. The worst is {sample.shown_span(day.quarter(worst))},"
-          + " with {day.headcounts([])[worst]} present and {day.needs[worst]} needed."
-    }
+  Trial { day, inputs, options, moved, .. } = trial.without_overtime(seed)
+  svg = inputs.printed(options)
+  (before, after) = (day.minute_shortages([]), day.minute_shortages(moved))
+  summary = between(elements(svg, "text", "summary")[0], ">", "<")
+  if before.sum() == 0 {
+    expect summary == "Every quarter hour has the agents that it needs."
+  } else {
+    depths = before.chunks(15).map(minutes => minutes.max() else 0)
+    worst = depths.find(depths.max() else 0) else panic("the deepest is there")
+    quarters = if depths.size == 1 { "1 quarter hour" } else { "{depths.size} quarter hours" }
+    expect summary
+      == "Short in {depths.count(shortage => shortage > 0)} of {quarters},"
+        + " by {agent_hours(before)} in all. The worst is {sample.shown_span(day.quarter(worst))},"
+        + " with {day.headcounts([])[worst]} present and {day.needs[worst]} needed."
+  }
 
-    expect svg.contains(">No break moves are suggested<") == best.is_empty()
-    if not best.is_empty() {
-      expect after.sum() <= before.sum() - best.size
-      expect between(svg, "the shortage falls from ", ".<")
-        == "{agent_hours(before)} to {agent_hours(after)}"
-    }
-  })
+  expect svg.contains(">No break moves are suggested<") == moved.is_empty()
+  if not moved.is_empty() {
+    expect after.sum() <= before.sum() - moved.size
+    expect between(svg, "the shortage falls from ", ".<")
+      == "{agent_hours(before)} to {agent_hours(after)}"
+  }
 }
 
 test "a slip on any line is reported with that line, and nothing is drawn" (seed: u64)
@@ -852,56 +826,17 @@ test "a minimum changes nothing without a budget" with scenarios {
   })
 }
 
-// A made-up day with available hours, and the model's suggestions for it.
-data Offered { day: model.Day, moved: List<moves.Move>, requests: List<overtime.Request> }
-
-// Writes such a day's files. `check` also gets the command line, which has a budget above 0.
-fn with_offered_day(seed: u64, check: fn(Offered, Str)) {
-  var rng = random.new(seed)
-  (day, limits) = sample.day_and_limits(edit rng, has_minimum: each(false, true))
-  max_moves = [0, 1, 5, 20][rng.below(4)]
-  moved = day.best_moves(max_moves)
-  with_tool(() => {
-    write_file("calls.csv", sample.file(edit rng, sample.calls_table(edit rng, day)).text)
-    write_file("roster.csv", sample.file(edit rng, sample.roster_table(edit rng, day)).text)
-    var options = "--moves {max_moves} --longest {limits.longest_day}m --overtime {limits.budget}m"
-    if limits.min_request > 15 or rng.chance(0.5) {
-      options.add(" --min-request {limits.min_request}m")
-    }
-
-    check(
-      Offered { day, moved, requests: day.best_requests(moved, limits) },
-      "calls.csv roster.csv {target} {options}",
-    )
-  })
-}
-
-fn request_caption(day: model.Day, request: overtime.Request) -> Text {
-  shift = day.shifts[request.shift]
-  words = if request.span.start < shift.span.start { "come early" } else { "stay on" }
-  "{shift.name}, {words}: {sample.shown_span(request.span)}"
-}
-
-fn hours_in(minutes: [Int]) -> Text { agent_hours(minutes).cut(' ').0 }
-
 test "from the two files, the list gives the model's moves, requests and hours" (seed: u64)
     with scenarios {
-  with_offered_day(seed, (offered, arguments) => {
-    Offered { day, moved, requests } = offered
-    var lines = moved.map(move => {
-      shift = day.shifts[move.shift]
-      pause = shift.breaks[move.pause]
-      "{shift.name}, {pause.label}: {sample.shown_span(pause.span)} → {sample.shown_span(move.to)}"
-    })
+  Trial { day, inputs, options, moved, requests } = trial.with_overtime(seed)
+  var lines = moved.map(move => move_caption(day, move))
+  lines.append(requests.map(request => request_caption(day, request)))
+  lines.push(
+    "Agent-hours: {hours_in(day.minute_shortages([]))} short, {hours_in(day.minute_shortages(moved))} after moves,"
+      + " {hours_in(day.minute_shortages(moved, requests))} after {hours_in(requests.map(request => request.span.length()))} of overtime"
+  )
 
-    lines.append(requests.map(request => request_caption(day, request)))
-    lines.push(
-      "Agent-hours: {hours_in(day.minute_shortages([]))} short, {hours_in(day.minute_shortages(moved))} after moves,"
-        + " {hours_in(day.minute_shortages(moved, requests))} after {hours_in(requests.map(request => request.span.length()))} of overtime\n"
-    )
-
-    expect run_command("{arguments} --list") == CommandResult { stdout: lines.join("\n") }
-  })
+  expect inputs.list(options) == lines
 }
 
 test "the chart marks the numbers after overtime, and has a lane for each suggestion"
@@ -963,76 +898,71 @@ test "the agents panel has room for a number that overtime takes above all the o
 }
 
 test "each request's lane and each mark read back as the model's" (seed: u64) with scenarios {
-  with_offered_day(seed, (offered, arguments) => {
-    Offered { day, moved, requests } = offered
-    (svg, hours) = (run_command(arguments).stdout, day.hours())
+  Trial { day, inputs, options, moved, requests } = trial.with_overtime(seed)
+  (svg, hours) = (inputs.printed(options), day.hours())
 
-    agents = picture.panel_of(svg, "Agents")
-    (before, after) = (day.headcounts(moved), day.headcounts(moved, requests))
-    changed = List.filled_by(after.size, at => at).filter(at => after[at] != before[at])
-    expect picture.steps(agents, "overtime", hours)
-      == changed.map(at => (day.quarter(at), after[at]))
-    expect agents.contains(">Present after overtime<") == not changed.is_empty()
+  agents = picture.panel_of(svg, "Agents")
+  (before, after) = (day.headcounts(moved), day.headcounts(moved, requests))
+  changed = List.filled_by(after.size, at => at).filter(at => after[at] != before[at])
+  expect picture.steps(agents, "overtime", hours) == changed.map(at => (day.quarter(at), after[at]))
+  expect agents.contains(">Present after overtime<") == not changed.is_empty()
 
-    panel = picture.panel_of(svg, "Suggested overtime")
-    lanes = picture.request_lanes(panel)
-    expect lanes.size == requests.size
-    for at, lane in lanes {
-      shift = day.shifts[requests[at].shift]
-      expect picture.span_of(lane.available, hours) == within(shift.available, hours)
-      expect lane.shift.map(bar => picture.span_of(bar, hours))
-        == [shift.span].filter(span => span.end > hours.start).map(span => within(span, hours))
-      expect picture.span_of(lane.added, hours) == requests[at].span
-      expect between(lane.caption, "'name'>", "\n").replace("</tspan>", "").replace("\u{200e}", "")
-        == request_caption(day, requests[at])
-    }
+  panel = picture.panel_of(svg, "Suggested overtime")
+  lanes = picture.request_lanes(panel)
+  expect lanes.size == requests.size
+  for at, lane in lanes {
+    shift = day.shifts[requests[at].shift]
+    expect picture.span_of(lane.available, hours) == within(shift.available, hours)
+    expect lane.shift.map(bar => picture.span_of(bar, hours))
+      == [shift.span].filter(span => span.end > hours.start).map(span => within(span, hours))
+    expect picture.span_of(lane.added, hours) == requests[at].span
+    expect between(lane.caption, "'name'>", "\n").replace("</tspan>", "").replace("\u{200e}", "")
+      == request_caption(day, requests[at])
+  }
 
-    expect panel.contains(">No overtime is suggested<") == requests.is_empty()
-    if not requests.is_empty() {
-      asked = agent_hours(requests.map(request => request.span.length())).replace("agent-", "")
-      expect between(panel, "This asks for ", " of overtime") == asked
-      expect between(panel, "the shortage left is ", ".<")
-        == agent_hours(day.minute_shortages(moved, requests))
-    }
-  })
+  expect panel.contains(">No overtime is suggested<") == requests.is_empty()
+  if not requests.is_empty() {
+    asked = agent_hours(requests.map(request => request.span.length())).replace("agent-", "")
+    expect between(panel, "This asks for ", " of overtime") == asked
+    expect between(panel, "the shortage left is ", ".<")
+      == agent_hours(day.minute_shortages(moved, requests))
+  }
 }
 
 test "overtime goes below the moves, lane by lane, and leaves the rest as it was" (seed: u64)
     with scenarios {
-  with_offered_day(seed, (offered, arguments) => {
-    svg = run_command(arguments).stdout
-    plain = run_command(arguments.cut_text(" --overtime").0).stdout
-    expect not plain.contains("vertime")
-    for class in ["column", "old", "new"] {
-      expect elements(svg, "rect", class) == elements(plain, "rect", class)
-    }
+  Trial { day, inputs, options, .. } = trial.with_overtime(seed)
+  svg = inputs.printed(options)
+  plain = inputs.printed(options.cut_text(" --overtime").0)
+  expect not plain.contains("vertime")
+  for class in ["column", "old", "new"] {
+    expect elements(svg, "rect", class) == elements(plain, "rect", class)
+  }
 
-    expect svg.cut_text("<g><title>").1 == plain.cut_text("<g><title>").1
-    expect elements(svg, "text", "summary") == elements(plain, "text", "summary")
-    expect picture.panel_of(svg, "Present minus needed")
-      == picture.panel_of(plain, "Present minus needed")
-    for class in ["shortage", "surplus"] {
-      count = offered.day.needs.size
-      expect shaded(picture.panel_of(svg, "Agents"), class, count)
-        == shaded(picture.panel_of(plain, "Agents"), class, count)
-    }
+  expect svg.cut_text("<g><title>").1 == plain.cut_text("<g><title>").1
+  expect elements(svg, "text", "summary") == elements(plain, "text", "summary")
+  expect picture.panel_of(svg, "Present minus needed")
+    == picture.panel_of(plain, "Present minus needed")
+  for class in ["shortage", "surplus"] {
+    count = day.needs.size
+    expect shaded(picture.panel_of(svg, "Agents"), class, count)
+      == shaded(picture.panel_of(plain, "Agents"), class, count)
+  }
 
-    var above =
-      number(elements(svg, "text", "heading").last() else panic("there are headings"), "y")
-    expect above - 13.0 > height_of(plain)
-    for lane in picture.request_lanes(svg) {
-      top = number(lane.available, "y")
-      baseline = number(lane.caption, "y")
+  var above = number(elements(svg, "text", "heading").last() else panic("there are headings"), "y")
+  expect above - 13.0 > height_of(plain)
+  for lane in picture.request_lanes(svg) {
+    top = number(lane.available, "y")
+    baseline = number(lane.caption, "y")
 
-      // A caption, whose letters are about 10 pixels high, is nearer its own bars than those above.
-      expect above < top and top - baseline < baseline - 10.0 - above
-      expect (lane.shift + [lane.added]).all(bar => number(bar, "y") == top)
-      above = top + number(lane.available, "height")
-    }
+    // A caption, whose letters are about 10 pixels high, is nearer its own bars than those above.
+    expect above < top and top - baseline < baseline - 10.0 - above
+    expect (lane.shift + [lane.added]).all(bar => number(bar, "y") == top)
+    above = top + number(lane.available, "height")
+  }
 
-    note = elements(svg, "text", "note").last() else panic("there are notes")
-    expect above + 13.0 < number(note, "y") < height_of(svg)
-  })
+  note = elements(svg, "text", "note").last() else panic("there are notes")
+  expect above + 13.0 < number(note, "y") < height_of(svg)
 }
 
 fn height_of(svg: Str) -> F64 {
