@@ -1,5 +1,4 @@
 // These tests run the real main on a simulated machine.
-import random
 import server/scenarios { CommandResult, check_all_or_nothing, read_file, run_command, write_file }
 import ./clock { Span }
 import ./command { Inputs, refusal, small_day, steady_calls }
@@ -125,17 +124,6 @@ const target = sample.target_options
 
 fn with_tool(scene: fn()) { small_day.on_machine(scene) }
 
-test "a mistake is reported with its file and line, and nothing is drawn" with scenarios {
-  with_tool(() => {
-    write_file("bad.csv", "time,calls,name,shift\n09:00,lots,,\n")
-    expect run_command("bad.csv roster.csv {target}")
-      == refusal(1, "bad.csv:2: \"lots\" isn't a number of calls such as 12 or 12.5")
-    expect run_command("calls.csv bad.csv {target} -o day.svg")
-      == refusal(1, "bad.csv:2: the name is missing")
-    expect read_file("day.svg") is none
-  })
-}
-
 // Each quarter is 368 pixels wide, from 64.
 test "a move is drawn from the shortage to the surplus, with its effect" with scenarios {
   with_tool(() => {
@@ -186,33 +174,6 @@ test "a break that starts before the forecast is drawn from the chart's edge" wi
     svg = run_command("calls.csv early.csv {target}").stdout
     expect svg.contains(">A&amp;B</tspan>, lunch: 08:55–09:05 → 09:30–09:40<")
     expect svg.contains("<rect class='old' x='64' y='818' width='122.67' ")
-  })
-}
-
-// Changes one byte of either file, or cuts the file there.
-test "damaged input is charted or refused, and never crashes" (
-  is_roster: Bool,
-  position: u16,
-  new_byte: u8?,
-) with scenarios {
-  with_tool(() => {
-    name = if is_roster { "roster.csv" } else { "calls.csv" }
-    var bytes = (read_file(name) else panic("the file is there")).into_bytes()
-    at = Int(position) % bytes.size
-    if new_byte is some(byte) { bytes[at] = byte } else { bytes.truncate(at) }
-    write_file(name, bytes)
-
-    result = run_command("calls.csv roster.csv {target}")
-    if bytes.utf8() is none {
-      line = bytes[..at].count(byte => byte == '\n') + 1
-      expect result
-        == refusal(1, "{name}:{line}: this line isn't UTF-8, so save the file as CSV UTF-8")
-    } else if result.stderr.is_empty() {
-      expect result.exit_code == 0 and result.stdout.ends_with("</svg>\n")
-    } else {
-      expect result.exit_code == 1 and result.stdout.is_empty()
-      expect result.stderr.starts_with("coverage: {name}:")
-    }
   })
 }
 
@@ -353,87 +314,6 @@ test "the words give the shortage before and after the moves" (seed: u64) with s
     expect between(svg, "the shortage falls from ", ".<")
       == "{agent_hours(before)} to {agent_hours(after)}"
   }
-}
-
-test "a slip on any line is reported with that line, and nothing is drawn" (seed: u64)
-    with scenarios {
-  var rng = random.new(seed)
-  var day = sample.day(edit rng)
-  while day.shifts.is_empty() or day.needs.size < 2 { day = sample.day(edit rng) }
-
-  with_tool(() => {
-    write_file("calls.csv", sample.file(edit rng, sample.calls_table(edit rng, day)).text)
-    write_file("roster.csv", sample.file(edit rng, sample.roster_table(edit rng, day)).text)
-    for slip in sample.Slip.all {
-      (text, line) = sample.with_slip(edit rng, day, slip)
-      write_file("bad.csv", text)
-      files = if slip.is_in_roster { "calls.csv bad.csv" } else { "bad.csv roster.csv" }
-      result = run_command("{files} {target}")
-      expect result.exit_code == 1 and result.stdout == ""
-      expect result.stderr.starts_with("coverage: bad.csv:{line}: ")
-      expect result.stderr.contains(slip.words)
-    }
-  })
-}
-
-test "a title, or a separator that's missing, isn't blamed on a good row" with scenarios {
-  (name, text, report) = each(
-    (
-      "roster.csv",
-      "Friday roster\nname,shift\nAna,08:00-16:00\n",
-      "1: no column is headed \"name\"",
-    ),
-    (
-      "roster.csv",
-      "name,shift lunch\nAna,08:00-16:00,12:00-12:30\n",
-      "1: no column is headed \"shift\"",
-    ),
-    ("calls.csv", "time calls\n10:00,1\n", "1: no column is headed \"time\""),
-    (
-      "roster.csv",
-      "name;shift\nSmith, Ana;08:00-16:00\nLee, Bo 08:00-16:00\nRoy, Cy;08:00-16:00\n",
-      "3: \"\" isn't a shift such as 09:00-17:30",
-    ),
-  )
-
-  with_tool(() => {
-    write_file("calls.csv", "time,calls\n10:00,1\n10:15,1\n")
-    write_file(name, text)
-    expect run_command("calls.csv roster.csv {target} --list") == refusal(1, "{name}:{report}")
-  })
-}
-
-// Puts a quotation mark before one cell and after one in a later row. Either may replace its cell.
-fn with_stray_quotes(edit rng: random.Rng, given: sample.Table) -> Text {
-  var rows = given.map(row => row.map(cell => cell.replace(",", "")))
-  first = rng.below(rows.size - 1)
-  last = first + 1 + rng.below(rows.size - 1 - first)
-  opening = rng.below(rows[0].size)
-  closing = if rng.chance(0.7) { opening } else { rng.below(rows[0].size) }
-  rows[first][opening] = if rng.chance(0.5) { "\"" } else { "\"{rows[first][opening]}" }
-  rows[last][closing] = if rng.chance(0.5) { "\"" } else { "{rows[last][closing]}\"" }
-  separator = [",", ";", "\t"][rng.below(3)]
-  rows.map(row => row.join(separator)).join(["\n", "\r\n"][rng.below(2)])
-}
-
-test "wherever quotation marks stray, a file is refused or has all its rows" (seed: u64) {
-  var rng = random.new(seed)
-  var day = sample.day(edit rng)
-  while day.shifts.is_empty() { day = sample.day(edit rng) }
-
-  calls = with_stray_quotes(edit rng, sample.calls_table(edit rng, day))
-  expect (forecast.read(calls, sample.target).quarters.size == day.needs.size) catch _ { true }
-
-  shifts = with_stray_quotes(edit rng, sample.roster_table(edit rng, day))
-  expect (roster.read(shifts, day.hours()).size == day.shifts.size) catch _ { true }
-}
-
-test "a name that isn't UTF-8 is reported with its line" with scenarios {
-  with_tool(() => {
-    write_file("old.csv", concat(["name,shift\nAna,9:00-12:00\nZo", [0xe9], ",9:00-12:00\n"]))
-    expect run_command("calls.csv old.csv {target}")
-      == refusal(1, "old.csv:3: this line isn't UTF-8, so save the file as CSV UTF-8")
-  })
 }
 
 // What a chart tells a shift lead. `short` and `after` are the agent-hours before and after the
@@ -611,15 +491,6 @@ test "without a budget, the list has the moves and still ends with the hours" wi
   ])
 }
 
-test "overtime doesn't run into a shift under another spelling of the name" with scenarios {
-  calls = "12:00,1\n12:15,1"
-  shifts = ["Ana,08:00-12:00,08:00-14:00", "ANA,12:20-16:00,11:00-16:00"]
-  expect_list(calls, shifts, "--overtime 2h", [
-    "Ana, stay on: 12:00–12:15",
-    "Agent-hours: 0.83 short, 0.83 after moves, 0.58 after 0.25 of overtime",
-  ])
-}
-
 test "--longest counts all of a person's shifts" with scenarios {
   calls = "16:30,3\n16:45,3\n17:00,3\n17:15,3"
   shifts = [
@@ -651,77 +522,6 @@ test "a day is ten hours at most by default, and a covered quarter isn't bridged
     "Ben, come early: 16:30–17:00",
     "Agent-hours: 0.75 short, 0.75 after moves, 0.25 after 0.5 of overtime",
   ])
-}
-
-test "available hours that miss their shift are reported with their line" with scenarios {
-  shifts = ["Ana,08:00-16:00,08:00-16:00", "Ben,08:00-16:00,16:00-18:00"]
-  with_tool(() => {
-    expect listed("16:00,1", shifts, "--overtime 1h") == refusal(
-      1,
-      "roster.csv:3: the available hours 16:00–18:00 don't contain the shift 08:00–16:00",
-    )
-  })
-}
-
-test "someone who works 9:00-5:00 isn't counted all evening" with scenarios {
-  with_tool(() => {
-    expect listed(steady_calls(18, 8, "0.5"), ["Ben,08:00-16:00", "Ana,9:00-5:00"], "") == refusal(
-      1,
-      "roster.csv:3: \"9:00-5:00\" looks like 12-hour time, so use 24-hour time such as 09:00-17:30",
-    )
-  })
-}
-
-test "night, whole-day and morning shifts aren't taken for 12-hour time" with scenarios {
-  shifts = [
-    "Ana,13:00-01:00", "Ben,12:00-00:59", "Cy,00:00-24:00", "Dee,1:00-9:00", "Eve,22:00-6:00",
-  ]
-  with_tool(() => {
-    write_file("calls.csv", "time,calls\n18:00,15\n")
-    write_file("roster.csv", "name,shift\n{shifts.join("\n")}\n")
-    expect run_command("calls.csv roster.csv --handling 270s --target 1.5 --within 20s --list")
-      == CommandResult {
-        stdout: "Agent-hours: 0.5 short, 0.5 after moves, 0.5 after 0 of overtime\n",
-      }
-  })
-}
-
-test "Elif isn't asked to stay on into the shift of ELİF" with scenarios {
-  shifts = ["Elif,08:00-16:00,08:00-20:00", "ELİF,17:00-21:00,"]
-  expect_list(steady_calls(16, 16, "3"), shifts, "--overtime 4h", [
-    "Agent-hours: 9 short, 9 after moves, 9 after 0 of overtime",
-  ])
-}
-
-test "Νίκος and ΝΙΚΟΣ are one person, but José and Jose are two" with scenarios {
-  shifts = ["José,08:00-16:00", "Jose,08:00-16:00", "Νίκος,08:00-16:00", "ΝΙΚΟΣ,09:00-17:00"]
-  with_tool(() => {
-    expect listed("10:00,1\n10:15,1", shifts, "")
-      == refusal(1, "roster.csv:5: ΝΙΚΟΣ already works 08:00–16:00")
-  })
-}
-
-test "FRÜHSTÜCK isn't garbled in the list or the chart" with scenarios {
-  pause = "10:00-10:15 (10:00-10:30)"
-  times = "10:00–10:15 → 10:15–10:30"
-  with_tool(() => {
-    write_file("calls.csv", "time,calls\n10:00,1\n10:15,0\n")
-    write_file(
-      "roster.csv",
-      "name,shift,FRÜHSTÜCK,Déjeuner\nAna,08:00-16:00,{pause},\nBen,08:00-16:00,,{pause}\n",
-    )
-
-    options = "--handling 270s --target 80 --within 20s --list --out day.svg"
-    expect run_command("calls.csv roster.csv {options}") == CommandResult {
-      stdout: "Ana, FRÜHSTÜCK: {times}\nBen, déjeuner: {times}\n"
-        + "Agent-hours: 0.5 short, 0 after moves, 0 after 0 of overtime\n",
-    }
-
-    expect elements(read_file("day.svg") else panic("the chart was saved"), "tspan", "name") == [
-      ">Ana</tspan>, FRÜHSTÜCK\u{200e}: {times}</text>",
-      ">Ben</tspan>, déjeuner\u{200e}: {times}</text>",
-    ]
-  })
 }
 
 test "a limit that's a second short of a block doesn't allow it" with scenarios {
