@@ -1,7 +1,7 @@
 import random
 import ./clock { Span }
 import ./forecast
-import ./picture { between, elements, line_values, number, shaded }
+import ./picture { between, elements, number, shaded }
 import ./roster { Shift }
 import ./sample
 
@@ -38,8 +38,8 @@ test "the lines and the shading read back as the numbers" (levels: Levels) {
   agents = between(svg, ">Agents</text>", "class='heading'")
   expect shaded(agents, "shortage", levels.size) == shortages
   expect shaded(agents, "surplus", levels.size) == surpluses
-  expect line_values(agents, "need") == levels.flat_map(level => [Int(level.need); 2])
-  expect line_values(agents, "present") == levels.flat_map(level => [Int(level.present); 2])
+  expect picture.levels(agents, "need") == levels.map(level => Int(level.need))
+  expect picture.levels(agents, "present") == levels.map(level => Int(level.present))
 
   gaps = between(svg, ">Present minus needed</text>", "class='heading'")
   expect shaded(gaps, "shortage bar", levels.size)

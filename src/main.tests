@@ -334,8 +334,8 @@ fn word_after(svg: Str, words: Str) -> Text? {
 fn reading_of(svg: Str) -> Reading {
   agents = picture.panel_of(svg, "Agents")
   Reading {
-    needed: picture.line_values(agents, "need").chunks(2).map(ends => ends[0]),
-    present: picture.line_values(agents, "present").chunks(2).map(ends => ends[0]),
+    needed: picture.levels(agents, "need"),
+    present: picture.levels(agents, "present"),
     short: word_after(svg, "quarter hours, by "),
     moved: elements(svg, "tspan", "name").map(caption => {
       "{between(caption, ">", "<")} to {between(caption, "→ ", "<")}"

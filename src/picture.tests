@@ -72,14 +72,27 @@ fn point(text: Str) -> (F64, F64) {
   (x, y)
 }
 
-// The times and the value of each level stretch of the lines of this class.
-pub fn steps(panel: Str, class: Str, hours: Span) -> List<(Span, Int)> {
+// A level stretch of a line, between two places across the chart.
+data Step { from: F64, to: F64, value: Int }
+
+fn steps_across(panel: Str, class: Str) -> List<Step> {
   points = elements(panel, "polyline", class)
     .flat_map(line => between(line, " points='", "'").split(' ').map(each => point(each)))
   points.chunks(2).map(ends => {
     expect ends[0].1 == ends[1].1
-    (span_between(hours, ends[0].0, ends[1].0), value_at(panel, ends[0].1))
+    Step { from: ends[0].0, to: ends[1].0, value: value_at(panel, ends[0].1) }
   })
+}
+
+// The times and the value of each step of the lines of this class.
+pub fn steps(panel: Str, class: Str, hours: Span) -> List<(Span, Int)> {
+  steps_across(panel, class).map(step => (span_between(hours, step.from, step.to), step.value))
+}
+
+// The value of each step of a line that's drawn in one piece.
+pub fn levels(panel: Str, class: Str) -> List<Int> {
+  expect elements(panel, "polyline", class).size == 1
+  steps_across(panel, class).map(step => step.value)
 }
 
 // The times and the height of each bar of the calls, which are whole or half numbers.
@@ -98,13 +111,6 @@ pub fn shaded(panel: Str, class: Str, quarter_count: Int) -> List<(Int, Int, Int
     top = number(rect, "y")
     at = nearest((number(rect, "x") - left) / quarter_width)
     (at, value_at(panel, top + number(rect, "height")), value_at(panel, top))
-  })
-}
-
-// The value at each end of each step of a line.
-pub fn line_values(panel: Str, class: Str) -> List<Int> {
-  between(panel, "<polyline class='{class}' points='", "'").split(' ').map(point => {
-    value_at(panel, point.cut(',').1?.to_float() else panic("that's not a point"))
   })
 }
 
