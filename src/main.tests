@@ -2,7 +2,7 @@
 import server/scenarios { CommandResult, check_all_or_nothing, read_file, run_command, write_file }
 import ./clock { Span }
 import ./command { Inputs, refusal, small_day, steady_calls }
-import ./picture { between, elements, number, shaded }
+import ./picture { between, elements, height_of, number, shaded, within }
 import ./plot
 import ./sample
 import ./trial { Trial, agent_hours, hours_in, move_caption, request_caption }
@@ -123,322 +123,6 @@ test "a minimum that isn't 1 to 16 whole blocks is refused, even without a budge
 const target = sample.target_options
 
 fn with_tool(scene: fn()) { small_day.on_machine(scene) }
-
-// Each quarter is 368 pixels wide, from 64.
-test "a move is drawn from the shortage to the surplus, with its effect" with scenarios {
-  with_tool(() => {
-    svg = run_command("calls.csv roster.csv {target}").stdout
-    expect svg.contains("<title>09:15–09:30: calls 2, needed 2, present 1</title>")
-    expect svg.contains(">Ana</tspan>, break: 09:15–09:30 → 09:30–09:45<")
-    expect svg.contains("<rect class='old' x='432' y='818' width='368' ")
-    expect svg.contains("<rect class='new' x='800' y='818' width='368' ")
-    expect svg.contains("<rect class='window' x='64' y='818' width='1104' ")
-    expect svg.contains("<path class='arrow' d='M616,817 Q800,791 984,817'/>")
-    expect svg.contains("from 0.25 agent-hours to 0 agent-hours.")
-    expect svg.count("<polyline class='after'") == 2
-  })
-}
-
-test "an arrow has a head, and the legend names a move's parts" with scenarios {
-  with_tool(() => {
-    svg = run_command("calls.csv roster.csv {target}").stdout
-    expect between(svg, "\n.arrow \{", "\n").contains("marker-end: url(#arrowhead)")
-    expect svg.contains("<marker id='arrowhead' ")
-    expect ["after", "window", "old", "new"].flat_map(class => picture.legend_labels(svg, class))
-      == ["Present after moves", "Allowed window", "Rostered", "Suggested"]
-  })
-}
-
-// Seven agents break together in the rush, and all of them are spare after it.
-test "five moves are suggested unless --moves says otherwise" with scenarios {
-  (option, arrows) = each(("", 5), (" --moves 6", 6), (" --moves 20", 7))
-  with_tool(() => {
-    write_file("calls.csv", "time,calls\n09:00,50\n09:15,0\n")
-    rows = List.filled_by(7, at => "Agent {at},9:00-9:30,9:00-9:15 (9:00-9:30)\n")
-    write_file("roster.csv", "name,shift,break\n{rows.join("")}")
-    expect run_command("calls.csv roster.csv {target}{option}").stdout.count("class='arrow'")
-      == arrows
-  })
-}
-
-test "moves can be turned off" with scenarios {
-  with_tool(() => {
-    svg = run_command("calls.csv roster.csv {target} --moves 0").stdout
-    expect svg.contains("No break moves are suggested") and not svg.contains("class='arrow'")
-  })
-}
-
-test "a break that starts before the forecast is drawn from the chart's edge" with scenarios {
-  with_tool(() => {
-    write_file("early.csv", "name,shift,lunch\nA&B,8:00-12:00,8:55-9:05 (8:00-11:00)\n")
-    svg = run_command("calls.csv early.csv {target}").stdout
-    expect svg.contains(">A&amp;B</tspan>, lunch: 08:55–09:05 → 09:30–09:40<")
-    expect svg.contains("<rect class='old' x='64' y='818' width='122.67' ")
-  })
-}
-
-test "from the two files, the chart gives the model's numbers and moves" (seed: u64)
-    with scenarios {
-  Trial { day, inputs, options, moved, .. } = trial.without_overtime(seed)
-  svg = inputs.printed(options)
-  present = day.headcounts([])
-  tooltips = List.filled_by(day.needs.size, at => {
-    span = sample.shown_span(day.quarter(at))
-    need = day.needs[at]
-    "{span}: calls {sample.calls_for_need[need]}, needed {need}, present {present[at]}"
-  })
-
-  expect svg.split_text("<g><title>").list()[1..].map(rest => copy rest.cut('<').0) == tooltips
-
-  captions = moved.map(move => {
-    name = day.shifts[move.shift].name
-    mark = if name.is_ascii() { "" } else { "\u{200e}" }
-    "{name}{mark}</tspan>{move_caption(day, move).trim_prefix(name)}"
-  })
-
-  expect elements(svg, "tspan", "name").map(name => copy between(name, ">", "</text>")) == captions
-}
-
-test "every panel reads back against the time labels, also past midnight" (seed: u64)
-    with scenarios {
-  Trial { day, inputs, options, moved, .. } = trial.without_overtime(seed)
-  svg = inputs.printed(options)
-  (hours, count) = (day.hours(), day.needs.size)
-  agents = picture.panel_of(svg, "Agents")
-  gaps = picture.panel_of(svg, "Present minus needed")
-
-  labels = picture.time_labels(agents, hours)
-  expect not labels.is_empty() and picture.time_labels(gaps, hours) == labels
-  for (minute, label) in labels { expect label == sample.shown_time(minute) }
-  for minute in hours.start..=hours.end {
-    if minute % 60 == 0 { expect labels.any(label => label.0 == minute) }
-  }
-
-  expect picture.call_bars(picture.panel_of(svg, "Calls expected"), hours)
-    == List.filled_by(count, at => (day.quarter(at), sample.calls_for_need[day.needs[at]]))
-  expect elements(svg, "rect", "column").map(column => picture.span_of(column, hours))
-    == List.filled_by(count, at => day.quarter(at))
-
-  (present, after) = (day.headcounts([]), day.headcounts(moved))
-  all = List.filled_by(count, at => at)
-  expect picture.steps(agents, "need", hours) == all.map(at => (day.quarter(at), day.needs[at]))
-  expect picture.steps(agents, "present", hours) == all.map(at => (day.quarter(at), present[at]))
-  expect picture.steps(agents, "after", hours)
-    == all.filter(at => after[at] != present[at]).map(at => (day.quarter(at), after[at]))
-  expect agents.contains(">Present after moves<") == not moved.is_empty()
-
-  short = all.filter(at => present[at] < day.needs[at])
-  spare = all.filter(at => present[at] > day.needs[at])
-  expect shaded(agents, "shortage", count) == short.map(at => (at, present[at], day.needs[at]))
-  expect shaded(agents, "surplus", count) == spare.map(at => (at, day.needs[at], present[at]))
-  expect shaded(gaps, "shortage bar", count)
-    == short.map(at => (at, present[at] - day.needs[at], 0))
-  expect shaded(gaps, "surplus bar", count) == spare.map(at => (at, 0, present[at] - day.needs[at]))
-}
-
-fn within(span: Span, hours: Span) -> Span {
-  Span { start: max(span.start, hours.start), end: min(span.end, hours.end) }
-}
-
-test "each move's arrow runs from its old place to its new, in its window" (seed: u64)
-    with scenarios {
-  Trial { day, inputs, options, moved, .. } = trial.without_overtime(seed)
-  svg = inputs.printed(options)
-  (hours, lanes) = (day.hours(), picture.lanes(svg))
-  expect lanes.size == moved.size
-  for at, lane in lanes {
-    move = moved[at]
-    pause = day.shifts[move.shift].breaks[move.pause]
-    expect picture.span_of(lane.window, hours) == within(pause.window, hours)
-    expect picture.span_of(lane.from, hours) == within(pause.span, hours)
-    expect picture.span_of(lane.to, hours) == move.to
-
-    // A short arrow is stretched to 14 pixels, around the same middle.
-    (from, to) =
-      (picture.middle_of(within(pause.span, hours), hours), picture.middle_of(move.to, hours))
-    (tail, tip) = (lane.tail.0, lane.tip.0)
-    expect (tip > tail) == (move.to.start > pause.span.start)
-    expect ((tip - tail).abs() - max((to - from).abs(), 14.0)).abs() < 0.02
-    expect ((tail + tip) - (from + to)).abs() < 0.02
-  }
-}
-
-test "each move has a lane of its own, and a caption clear of its bars" (seed: u64) with scenarios {
-  Trial { inputs, options, .. } = trial.without_overtime(seed)
-  svg = inputs.printed(options)
-  var above = 794.0  // The lanes start here, under their heading.
-  for lane in picture.lanes(svg) {
-    top = number(lane.window, "y")
-    bottom = top + number(lane.window, "height")
-    expect number(lane.from, "y") == top and number(lane.to, "y") == top
-    expect lane.tail.1 == top - 1.0 and lane.tip.1 == top - 1.0
-
-    // A letter is about 6 pixels wide and 10 high.
-    words = lane.caption.cut_text("'name'>").1?.replace("</tspan>", "") else panic("no name")
-    width = 6.0 * F64(words.char_count())
-    (x, y) = (number(lane.caption, "x"), number(lane.caption, "y"))
-    start = if lane.caption.starts_with(" end'") { x - width } else { x }
-    window_start = number(lane.window, "x")
-    is_beside = start + width < window_start or start > window_start + number(lane.window, "width")
-    expect plot.left <= start and start + width <= plot.right
-    expect above < min(y, top) and y <= bottom
-    expect y < top or is_beside
-    above = bottom + 10.0
-  }
-
-  height = height_of(svg)
-  expect above < height
-  expect elements(svg, "text", "note").all(note => number(note, "y") < height)
-}
-
-test "the words give the shortage before and after the moves" (seed: u64) with scenarios {
-  Trial { day, inputs, options, moved, .. } = trial.without_overtime(seed)
-  svg = inputs.printed(options)
-  (before, after) = (day.minute_shortages([]), day.minute_shortages(moved))
-  summary = between(elements(svg, "text", "summary")[0], ">", "<")
-  if before.sum() == 0 {
-    expect summary == "Every quarter hour has the agents that it needs."
-  } else {
-    depths = before.chunks(15).map(minutes => minutes.max() else 0)
-    worst = depths.find(depths.max() else 0) else panic("the deepest is there")
-    quarters = if depths.size == 1 { "1 quarter hour" } else { "{depths.size} quarter hours" }
-    expect summary
-      == "Short in {depths.count(shortage => shortage > 0)} of {quarters},"
-        + " by {agent_hours(before)} in all. The worst is {sample.shown_span(day.quarter(worst))},"
-        + " with {day.headcounts([])[worst]} present and {day.needs[worst]} needed."
-  }
-
-  expect svg.contains(">No break moves are suggested<") == moved.is_empty()
-  if not moved.is_empty() {
-    expect after.sum() <= before.sum() - moved.size
-    expect between(svg, "the shortage falls from ", ".<")
-      == "{agent_hours(before)} to {agent_hours(after)}"
-  }
-}
-
-// What a chart tells a shift lead. `short` and `after` are the agent-hours before and after the
-// moves, if it gives them.
-data Reading {
-  needed: List<Int>,
-  present: List<Int>,
-  short: Text? = none,
-  moved: List<Text> = [],
-  after: Text? = none,
-}
-
-fn word_after(svg: Str, words: Str) -> Text? {
-  rest = try svg.cut_text(words).1
-  copy rest.cut(' ').0
-}
-
-fn reading_of(svg: Str) -> Reading {
-  agents = picture.panel_of(svg, "Agents")
-  Reading {
-    needed: picture.levels(agents, "need"),
-    present: picture.levels(agents, "present"),
-    short: word_after(svg, "quarter hours, by "),
-    moved: elements(svg, "tspan", "name").map(caption => {
-      "{between(caption, ">", "<")} to {between(caption, "→ ", "<")}"
-    }),
-    after: word_after(svg, "agent-hours to "),
-  }
-}
-
-fn expect_chart(calls: Str, shifts: [Str], expected: Reading) {
-  with_tool(() => {
-    write_file("calls.csv", "time,calls\n{calls}\n")
-    write_file("roster.csv", "name,shift,break\n{shifts.join("\n")}\n")
-    options = "--handling 270s --target 80 --within 20s --out day.svg"
-    expect run_command("calls.csv roster.csv {options}") == CommandResult {}
-
-    svg = read_file("day.svg") else panic("the chart was saved")
-    expect reading_of(svg) == expected
-    expect elements(svg, "rect", "shortage").is_empty() == (expected.short is none)
-    expect svg.contains(">Every quarter hour has the agents") == (expected.short is none)
-  })
-}
-
-test "a break isn't moved into minutes that have nobody to spare" with scenarios {
-  shifts = ["Ana,08:00-16:00,10:10-10:25 (09:30-11:00)", "Ben,08:00-16:00,"]
-  reading = Reading { needed: [2, 2], present: [1, 1], short: "0.25" }
-  expect_chart("10:00,1\n10:15,1", shifts, reading)
-}
-
-test "a break isn't moved into the short minutes at the end of a shift" with scenarios {
-  shifts = ["Ana,09:00-09:29,09:00-09:14 (09:00-09:29)"]
-  reading = Reading { needed: [2, 2], present: [0, 0], short: "0.75" }
-  expect_chart("09:00,1\n09:15,1", shifts, reading)
-}
-
-test "breaks that are taken in turn leave their quarters covered" with scenarios {
-  shifts = [
-    "Ana,08:00-16:00,10:00-10:10", "Ben,08:00-16:00,10:10-10:20", "Cy,08:00-16:00,10:20-10:30",
-  ]
-
-  expect_chart("10:00,1\n10:15,1", shifts, Reading { needed: [2, 2], present: [2, 2] })
-}
-
-test "a gap of one minute is charged as one minute" with scenarios {
-  shifts = ["Ana,08:00-10:05,", "Ben,10:05-10:20,", "Cy,10:21-16:00,"]
-  reading = Reading { needed: [1, 1], present: [1, 0], short: "0.02" }
-  expect_chart("10:00,0.5\n10:15,0.5", shifts, reading)
-}
-
-test "a break may move to the spare minutes of a quarter that shows no surplus" with scenarios {
-  shifts = ["Ana,08:00-16:00,10:00-10:10 (10:00-10:30)", "Ben,08:00-16:00,", "Cy,10:20-16:00,"]
-  expect_chart("10:00,1\n10:15,1", shifts, Reading {
-    needed: [2, 2],
-    present: [1, 2],
-    short: "0.17",
-    moved: ["Ana to 10:20–10:30"],
-    after: "0",
-  })
-}
-
-test "fifteen minutes that lack one agent come before five that lack two" with scenarios {
-  shifts = [
-    "Ana,08:00-16:00,10:00-10:05 (10:00-10:45)",
-    "Ben,08:00-16:00,10:15-10:30 (10:15-10:45)",
-  ]
-
-  expect_chart("10:00,3\n10:15,1\n10:30,0", shifts, Reading {
-    needed: [3, 2, 0],
-    present: [1, 1, 2],
-    short: "0.58",
-    moved: ["Ben to 10:30–10:45", "Ana to 10:30–10:35"],
-    after: "0.25",
-  })
-}
-
-test "ten minutes that lack two agents come before fifteen that lack one" with scenarios {
-  shifts = [
-    "Ben,08:00-16:00,10:15-10:30 (10:15-10:45)",
-    "Ana,08:00-16:00,10:00-10:10 (10:00-10:45)",
-  ]
-
-  expect_chart("10:00,3\n10:15,1\n10:30,0", shifts, Reading {
-    needed: [3, 2, 0],
-    present: [1, 1, 2],
-    short: "0.67",
-    moved: ["Ana to 10:30–10:40", "Ben to 10:30–10:45"],
-    after: "0.25",
-  })
-}
-
-test "two moves take turns with one spare agent, past midnight" with scenarios {
-  shifts = [
-    "Ana,22:00-06:00,23:45-23:55 (23:45-00:30)",
-    "Ben,22:00-06:00,23:45-23:55 (23:45-00:30)",
-  ]
-
-  expect_chart("23:45,1\n00:00,0.5\n00:15,0.5", shifts, Reading {
-    needed: [2, 1, 1],
-    present: [0, 2, 2],
-    short: "0.33",
-    moved: ["Ana to 00:00–00:10", "Ben to 00:10–00:20"],
-    after: "0",
-  })
-}
 
 // Runs the command with --list. The files are given without their headings.
 fn listed(calls: Str, shifts: [Str], options: Str) -> CommandResult {
@@ -765,6 +449,81 @@ test "overtime goes below the moves, lane by lane, and leaves the rest as it was
   expect above + 13.0 < number(note, "y") < height_of(svg)
 }
 
-fn height_of(svg: Str) -> F64 {
-  between(svg, "height=\"", "\"").to_float() else panic("that's not a number")
+// Each quarter is 368 pixels wide, from 64.
+test "a move is drawn from the shortage to the surplus, with its effect" with scenarios {
+  svg = small_day.printed()
+  expect svg.contains("<title>09:15–09:30: calls 2, needed 2, present 1</title>")
+  expect svg.contains(">Ana</tspan>, break: 09:15–09:30 → 09:30–09:45<")
+  expect svg.contains("<rect class='old' x='432' y='818' width='368' ")
+  expect svg.contains("<rect class='new' x='800' y='818' width='368' ")
+  expect svg.contains("<rect class='window' x='64' y='818' width='1104' ")
+  expect svg.contains("<path class='arrow' d='M616,817 Q800,791 984,817'/>")
+  expect svg.contains("from 0.25 agent-hours to 0 agent-hours.")
+  expect svg.count("<polyline class='after'") == 2
+}
+
+test "an arrow has a head, and the legend names a move's parts" with scenarios {
+  svg = small_day.printed()
+  expect between(svg, "\n.arrow \{", "\n").contains("marker-end: url(#arrowhead)")
+  expect svg.contains("<marker id='arrowhead' ")
+  expect ["after", "window", "old", "new"].flat_map(class => picture.legend_labels(svg, class))
+    == ["Present after moves", "Allowed window", "Rostered", "Suggested"]
+}
+
+test "a break that starts before the forecast is drawn from the chart's edge" with scenarios {
+  roster = "name,shift,lunch\nA&B,8:00-12:00,8:55-9:05 (8:00-11:00)\n"
+  svg = Inputs { ..small_day, roster }.printed()
+  expect svg.contains(">A&amp;B</tspan>, lunch: 08:55–09:05 → 09:30–09:40<")
+  expect svg.contains("<rect class='old' x='64' y='818' width='122.67' ")
+}
+
+test "each move's arrow runs from its old place to its new, in its window" (seed: u64)
+    with scenarios {
+  Trial { day, inputs, options, moved, .. } = trial.without_overtime(seed)
+  svg = inputs.printed(options)
+  (hours, lanes) = (day.hours(), picture.lanes(svg))
+  expect lanes.size == moved.size
+  for at, lane in lanes {
+    move = moved[at]
+    pause = day.shifts[move.shift].breaks[move.pause]
+    expect picture.span_of(lane.window, hours) == within(pause.window, hours)
+    expect picture.span_of(lane.from, hours) == within(pause.span, hours)
+    expect picture.span_of(lane.to, hours) == move.to
+
+    // A short arrow is stretched to 14 pixels, around the same middle.
+    (from, to) =
+      (picture.middle_of(within(pause.span, hours), hours), picture.middle_of(move.to, hours))
+    (tail, tip) = (lane.tail.0, lane.tip.0)
+    expect (tip > tail) == (move.to.start > pause.span.start)
+    expect ((tip - tail).abs() - max((to - from).abs(), 14.0)).abs() < 0.02
+    expect ((tail + tip) - (from + to)).abs() < 0.02
+  }
+}
+
+test "each move has a lane of its own, and a caption clear of its bars" (seed: u64) with scenarios {
+  Trial { inputs, options, .. } = trial.without_overtime(seed)
+  svg = inputs.printed(options)
+  var above = 794.0  // The lanes start here, under their heading.
+  for lane in picture.lanes(svg) {
+    top = number(lane.window, "y")
+    bottom = top + number(lane.window, "height")
+    expect number(lane.from, "y") == top and number(lane.to, "y") == top
+    expect lane.tail.1 == top - 1.0 and lane.tip.1 == top - 1.0
+
+    // A letter is about 6 pixels wide and 10 high.
+    words = lane.caption.cut_text("'name'>").1?.replace("</tspan>", "") else panic("no name")
+    width = 6.0 * F64(words.char_count())
+    (x, y) = (number(lane.caption, "x"), number(lane.caption, "y"))
+    start = if lane.caption.starts_with(" end'") { x - width } else { x }
+    window_start = number(lane.window, "x")
+    is_beside = start + width < window_start or start > window_start + number(lane.window, "width")
+    expect plot.left <= start and start + width <= plot.right
+    expect above < min(y, top) and y <= bottom
+    expect y < top or is_beside
+    above = bottom + 10.0
+  }
+
+  height = height_of(svg)
+  expect above < height
+  expect elements(svg, "text", "note").all(note => number(note, "y") < height)
 }

@@ -17,6 +17,10 @@ pub fn number(element: Str, attribute: Str) -> F64 {
   between(element, " {attribute}='", "'").to_float() else panic("that's not a number")
 }
 
+pub fn height_of(svg: Str) -> F64 {
+  between(svg, "height=\"", "\"").to_float() else panic("that's not a number")
+}
+
 fn nearest(value: F64) -> Int { value.round().to_int() else panic("that's not a number") }
 
 // Reads a panel's value at a height as a person would, by the lowest and highest labels on its
@@ -112,6 +116,11 @@ pub fn shaded(panel: Str, class: Str, quarter_count: Int) -> List<(Int, Int, Int
     at = nearest((number(rect, "x") - left) / quarter_width)
     (at, value_at(panel, top + number(rect, "height")), value_at(panel, top))
   })
+}
+
+// The part of a span that a chart of these hours can show.
+pub fn within(span: Span, hours: Span) -> Span {
+  Span { start: max(span.start, hours.start), end: min(span.end, hours.end) }
 }
 
 // The place across the chart of a span's middle.
