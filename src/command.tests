@@ -24,6 +24,19 @@ pub fn of_rows(calls: Str, shifts: [Str], headings: Str = "name,shift,available,
   }
 }
 
+// Ana's break is worth moving, and leaves a shortage that Ben can stay on for.
+pub const uneven_day = of_rows("10:00,1\n10:15,0.5\n10:30,1\n10:45,1", [
+  "Ana,08:00-16:00,,10:00-10:15 (10:00-10:30)",
+  "Cy,08:00-10:00,08:00-12:00,",
+  "Ben,08:00-10:30,08:00-12:00,",
+])
+
+// The needs are 5 and 2, just as everyone leaves.
+pub const late_rush = of_rows("16:00,9\n16:15,1", [
+  "Ana,08:00-16:00,08:00-18:00", "Ben,08:00-16:00,08:00-18:00", "Cy,08:00-16:00,08:00-18:00",
+  "Dee,08:00-16:00,08:00-18:00",
+])
+
 // Rows for `count` quarters from this hour, with the same calls in each.
 pub fn steady_calls(hour: Int, count: Size, calls: Str) -> Text {
   List.filled_by(count, at => "{sample.shown_time(60 * hour + 15 * at)},{calls}").join("\n")

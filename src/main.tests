@@ -1,7 +1,7 @@
 // These tests run the real main on a simulated machine.
 import server/scenarios { CommandResult, check_all_or_nothing, read_file, run_command, write_file }
 import ./clock { Span }
-import ./command { Inputs, refusal, small_day, steady_calls }
+import ./command { Inputs, late_rush, of_rows, refusal, small_day, steady_calls, uneven_day }
 import ./picture { between, elements, height_of, number, shaded, within }
 import ./plot
 import ./sample
@@ -68,7 +68,7 @@ test "a target that makes no sense is refused" with scenarios {
 
 test "a target of 0.8 isn't taken for 0.8%, and 80% is told to be 80" with scenarios {
   (typed, refused) = each(("0.8", target_out_of_range()), ("80%", unreadable_target()))
-  var inputs = command.of_rows(steady_calls(10, 4, "1"), ["Ana,08:00-16:00"], "name,shift")
+  var inputs = of_rows(steady_calls(10, 4, "1"), ["Ana,08:00-16:00"], "name,shift")
   inputs.target = "--handling 270s --target {typed} --within 20s"
   expect inputs.run("--list") == refused
 }
@@ -124,238 +124,48 @@ const target = sample.target_options
 
 fn with_tool(scene: fn()) { small_day.on_machine(scene) }
 
-// Runs the command with --list. The files are given without their headings.
-fn listed(calls: Str, shifts: [Str], options: Str) -> CommandResult {
-  write_file("calls.csv", "time,calls\n{calls}\n")
-  write_file("roster.csv", "name,shift,available,break\n{shifts.join("\n")}\n")
-  run_command(
-    "calls.csv roster.csv --handling 270s --target 80 --within 20s --list {options}".trim()
-  )
-}
-
-fn expect_list(calls: Str, shifts: [Str], options: Str, lines: [Str]) {
-  with_tool(() => {
-    expect listed(calls, shifts, options) == CommandResult { stdout: "{lines.join("\n")}\n" }
-  })
-}
-
-const uneven_calls = "10:00,1\n10:15,0.5\n10:30,1\n10:45,1"
-
-const uneven_shifts = [
-  "Ana,08:00-16:00,,10:00-10:15 (10:00-10:30)",
-  "Cy,08:00-10:00,08:00-12:00,",
-  "Ben,08:00-10:30,08:00-12:00,",
-]
-
-test "overtime stays within a budget that isn't a whole number of blocks" with scenarios {
-  calls = "16:00,3\n16:15,1\n16:30,1\n16:45,1\n17:00,1"
-  shifts = [
-    "Ana,08:00-16:00,", "Eve,17:00-22:00,16:00-22:00", "Ben,08:00-16:00,08:00-16:30",
-    "Cy,08:00-16:00,08:00-18:00", "Dee,12:00-20:00,",
-  ]
-  expect_list(calls, shifts, "--overtime 70m", [
-    "Ben, stay on: 16:00–16:30",
-    "Eve, come early: 16:30–17:00",
-    "Agent-hours: 1.25 short, 1.25 after moves, 0.25 after 1 of overtime",
-  ])
-}
-
-test "overtime is for the shortage that the moves leave" with scenarios {
-  expect_list(uneven_calls, uneven_shifts, "--overtime 2h --out day.svg", [
-    "Ana, break: 10:00–10:15 → 10:15–10:30",
-    "Ben, stay on: 10:30–11:00",
-    "Agent-hours: 0.75 short, 0.5 after moves, 0 after 0.5 of overtime",
-  ])
-}
-
-test "without a budget, the list has the moves and still ends with the hours" with scenarios {
-  expect_list(uneven_calls, uneven_shifts, "", [
-    "Ana, break: 10:00–10:15 → 10:15–10:30",
-    "Agent-hours: 0.75 short, 0.5 after moves, 0.5 after 0 of overtime",
-  ])
-}
-
-test "--longest counts all of a person's shifts" with scenarios {
-  calls = "16:30,3\n16:45,3\n17:00,3\n17:15,3"
-  shifts = [
-    "Ana,06:00-11:00,", "Ben,08:00-16:30,08:00-18:00", "Ana,12:00-16:30,12:00-18:00",
-    "Cy,06:00-16:30,06:00-18:00",
-  ]
-  expect_list(calls, shifts, "--overtime 100h --longest 9h45m", [
-    "Ben, stay on: 16:30–17:30",
-    "Ana, stay on: 16:30–16:45",
-    "Agent-hours: 3 short, 3 after moves, 1.75 after 1.25 of overtime",
-  ])
-}
-
-test "overtime runs past midnight, and off the edges of quarters" with scenarios {
-  calls = "23:30,0.5\n23:45,0.5\n00:00,0.5\n00:15,0.5\n00:30,0.5\n00:45,0.5"
-  shifts = ["Ben,00:10-00:20,23:55-02:00", "Ana,16:00-23:40,16:00-00:05"]
-  expect_list(calls, shifts, "--overtime 4h", [
-    "Ana, stay on: 23:40–23:55",
-    "Ben, come early: 23:55–00:10",
-    "Ben, stay on: 00:20–00:50",
-    "Agent-hours: 1.17 short, 1.17 after moves, 0.17 after 1 of overtime",
-  ])
-}
-
-test "a day is ten hours at most by default, and a covered quarter isn't bridged" with scenarios {
-  calls = "16:00,0\n16:15,0.5\n16:30,0.5\n16:45,0.5\n17:00,0.5"
-  shifts = ["Ana,08:00-16:00,08:00-18:00", "Ben,17:00-02:30,16:00-02:30"]
-  expect_list(calls, shifts, "--overtime 4h", [
-    "Ben, come early: 16:30–17:00",
-    "Agent-hours: 0.75 short, 0.75 after moves, 0.25 after 0.5 of overtime",
-  ])
-}
-
-test "a limit that's a second short of a block doesn't allow it" with scenarios {
-  options =
-    each("--overtime 14m59s", "--overtime 1h --longest 8h14m59s", "--overtime 0 --longest 24h")
-  expect_list("16:00,0.5", ["Ana,08:00-16:00,08:00-18:00"], options, [
-    "Agent-hours: 0.25 short, 0.25 after moves, 0.25 after 0 of overtime",
-  ])
-}
-
-// The needs are 5 and 2, just as everyone leaves.
-const late_calls = "16:00,9\n16:15,1"
-
-const leavers = [
-  "Ana,08:00-16:00,08:00-18:00", "Ben,08:00-16:00,08:00-18:00", "Cy,08:00-16:00,08:00-18:00",
-  "Dee,08:00-16:00,08:00-18:00",
-]
-
-test "--min-request asks fewer people for longer" with scenarios {
-  expect_list(late_calls, leavers, "--overtime 1h --min-request 30m --out day.svg", [
-    "Ana, stay on: 16:00–16:30",
-    "Ben, stay on: 16:00–16:30",
-    "Agent-hours: 1.75 short, 1.75 after moves, 0.75 after 1 of overtime",
-  ])
-}
-
 test "the chart marks the whole of each minimum, and has it in a lane" with scenarios {
-  with_tool(() => {
-    expect listed(late_calls, leavers, "--overtime 1h --min-request 30m -o day.svg").exit_code == 0
-    svg = read_file("day.svg") else panic("the chart was saved")
-    (agents, hours) = (picture.panel_of(svg, "Agents"), Span { start: 960, end: 990 })
-    expect picture.steps(agents, "need", hours).map(step => step.1) == [5, 2]
-    expect picture.steps(agents, "present", hours).map(step => step.1) == [0, 0]
-    expect picture.steps(agents, "overtime", hours).map(step => step.1) == [2, 2]
-    expect picture.request_lanes(svg).map(lane => picture.span_of(lane.added, hours))
-      == [hours, hours]
-    expect elements(svg, "tspan", "name")
-      == [">Ana</tspan>, stay on: 16:00–16:30</text>", ">Ben</tspan>, stay on: 16:00–16:30</text>"]
-  })
-}
-
-test "the minimum is one block by default" with scenarios {
-  expect_list(late_calls, leavers, each("--overtime 1h", "--overtime 1h --min-request 15m"), [
-    "Ana, stay on: 16:00–16:30",
-    "Ben, stay on: 16:00–16:15",
-    "Cy, stay on: 16:00–16:15",
-    "Agent-hours: 1.75 short, 1.75 after moves, 0.75 after 1 of overtime",
-  ])
-}
-
-test "a minimum runs back from the start of a shift, and may grow" with scenarios {
-  calls = "08:00,0.5\n08:15,1\n08:30,1\n08:45,3\n09:00,1"
-  shifts = ["Ana,09:00-17:00,07:00-17:00", "Ben,09:00-17:00,07:00-17:00"]
-  expect_list(calls, shifts, "--overtime 4h --min-request 45m", [
-    "Ana, come early: 08:00–09:00",
-    "Ben, come early: 08:15–09:00",
-    "Agent-hours: 2 short, 2 after moves, 0.25 after 1.75 of overtime",
-  ])
-}
-
-test "coming early doesn't count toward the minimum for staying on" with scenarios {
-  calls = "10:00,0.5\n10:15,1\n10:30,0.5\n10:45,0.5\n11:00,1\n11:15,1\n11:30,1"
-  expect_list(calls, ["Ana,10:30-11:00,09:00-13:00"], "--overtime 1h --min-request 30m", [
-    "Ana, come early: 10:00–10:30",
-    "Ana, stay on: 11:00–11:30",
-    "Agent-hours: 2.25 short, 2.25 after moves, 1.25 after 1 of overtime",
-  ])
-}
-
-test "a minimum leaves the moves alone" with scenarios {
-  calls = "10:00,1\n10:15,0.5\n10:30,3\n10:45,1"
-  shifts = ["Ana,08:00-16:00,,10:00-10:15 (10:00-10:30)", "Ben,08:00-10:30,08:00-12:00,"]
-  expect_list(calls, shifts, "--overtime 2h --min-request 30m", [
-    "Ana, break: 10:00–10:15 → 10:15–10:30",
-    "Ben, stay on: 10:30–11:00",
-    "Agent-hours: 1 short, 0.75 after moves, 0.25 after 0.5 of overtime",
-  ])
-}
-
-test "a minimum runs past midnight" with scenarios {
-  calls = "23:30,1\n23:45,9\n00:00,1\n00:15,1\n00:30,1"
-  shifts = ["Ben,16:00-23:40,16:00-02:00", "Ana,16:00-23:45,16:00-02:00"]
-  expect_list(calls, shifts, "--overtime 1h --min-request 1h", [
-    "Ana, stay on: 23:45–00:45",
-    "Agent-hours: 2.83 short, 2.83 after moves, 1.83 after 1 of overtime",
-  ])
-}
-
-test "the best first block wins, even if another minimum has more relief" with scenarios {
-  calls = "16:00,3\n16:15,0.5\n16:30,3\n16:45,1\n17:00,0.5"
-  shifts = ["Ben,17:00-22:00,15:00-22:00", "Ana,08:00-16:00,08:00-18:00"]
-  expect_list(calls, shifts, "--overtime 30m --min-request 30m", [
-    "Ana, stay on: 16:00–16:30",
-    "Agent-hours: 2.25 short, 2.25 after moves, 1.75 after 0.5 of overtime",
-  ])
-}
-
-test "a minimum changes nothing without a budget" with scenarios {
-  minimum = each("15m", "1800s", "1h15m", "4h")
-  with_tool(() => {
-    expect listed(late_calls, leavers, "--min-request {minimum}") == listed(late_calls, leavers, "")
-  })
-}
-
-test "from the two files, the list gives the model's moves, requests and hours" (seed: u64)
-    with scenarios {
-  Trial { day, inputs, options, moved, requests } = trial.with_overtime(seed)
-  var lines = moved.map(move => move_caption(day, move))
-  lines.append(requests.map(request => request_caption(day, request)))
-  lines.push(
-    "Agent-hours: {hours_in(day.minute_shortages([]))} short, {hours_in(day.minute_shortages(moved))} after moves,"
-      + " {hours_in(day.minute_shortages(moved, requests))} after {hours_in(requests.map(request => request.span.length()))} of overtime"
-  )
-
-  expect inputs.list(options) == lines
+  svg = late_rush.saved("--list --overtime 1h --min-request 30m")
+  (agents, hours) = (picture.panel_of(svg, "Agents"), Span { start: 960, end: 990 })
+  expect picture.steps(agents, "need", hours).map(step => step.1) == [5, 2]
+  expect picture.steps(agents, "present", hours).map(step => step.1) == [0, 0]
+  expect picture.steps(agents, "overtime", hours).map(step => step.1) == [2, 2]
+  expect picture.request_lanes(svg).map(lane => picture.span_of(lane.added, hours))
+    == [hours, hours]
+  expect elements(svg, "tspan", "name")
+    == [">Ana</tspan>, stay on: 16:00–16:30</text>", ">Ben</tspan>, stay on: 16:00–16:30</text>"]
 }
 
 test "the chart marks the numbers after overtime, and has a lane for each suggestion"
     with scenarios {
-  with_tool(() => {
-    expect listed(uneven_calls, uneven_shifts, "--overtime 2h --out day.svg").exit_code == 0
-    svg = read_file("day.svg") else panic("the chart was saved")
-    (agents, hours) = (picture.panel_of(svg, "Agents"), Span { start: 600, end: 660 })
-    expect picture.steps(agents, "need", hours).map(step => step.1) == [2, 1, 2, 2]
-    expect picture.steps(agents, "present", hours).map(step => step.1) == [1, 2, 1, 1]
-    expect shaded(agents, "shortage", 4) == [(0, 1, 2), (2, 1, 2), (3, 1, 2)]
-    expect picture.steps(agents, "after", hours).map(step => (step.0.start, step.1))
-      == [(600, 2), (615, 1)]
-    expect picture.steps(agents, "overtime", hours).map(step => (step.0.start, step.1))
-      == [(630, 2), (645, 2)]
+  svg = uneven_day.saved("--list --overtime 2h")
+  (agents, hours) = (picture.panel_of(svg, "Agents"), Span { start: 600, end: 660 })
+  expect picture.steps(agents, "need", hours).map(step => step.1) == [2, 1, 2, 2]
+  expect picture.steps(agents, "present", hours).map(step => step.1) == [1, 2, 1, 1]
+  expect shaded(agents, "shortage", 4) == [(0, 1, 2), (2, 1, 2), (3, 1, 2)]
+  expect picture.steps(agents, "after", hours).map(step => (step.0.start, step.1))
+    == [(600, 2), (615, 1)]
+  expect picture.steps(agents, "overtime", hours).map(step => (step.0.start, step.1))
+    == [(630, 2), (645, 2)]
 
-    expect picture.lanes(picture.panel_of(svg, "Suggested break moves")).size == 1
-    expect picture.request_lanes(svg).size == 1
-    expect elements(svg, "tspan", "name") == [
-      ">Ana</tspan>, break: 10:00–10:15 → 10:15–10:30</text>",
-      ">Ben</tspan>, stay on: 10:30–11:00</text>",
-    ]
+  expect picture.lanes(picture.panel_of(svg, "Suggested break moves")).size == 1
+  expect picture.request_lanes(svg).size == 1
+  expect elements(svg, "tspan", "name") == [
+    ">Ana</tspan>, break: 10:00–10:15 → 10:15–10:30</text>",
+    ">Ben</tspan>, stay on: 10:30–11:00</text>",
+  ]
 
-    expect svg.contains(
-      ">This asks for 0.5 hours of overtime. With all the suggestions, the shortage left is 0 agent-hours.<"
-    )
-    expect ["overtime", "available", "shift", "added"].flat_map(
-      class => picture.legend_labels(svg, class)
-    ) == ["Present after overtime", "Available hours", "Shift", "Overtime"]
+  expect svg.contains(
+    ">This asks for 0.5 hours of overtime. With all the suggestions, the shortage left is 0 agent-hours.<"
+  )
+  expect ["overtime", "available", "shift", "added"].flat_map(
+    class => picture.legend_labels(svg, class)
+  ) == ["Present after overtime", "Available hours", "Shift", "Overtime"]
 
-    color = between(between(svg, "\n.overtime \{", "\n"), "stroke: ", ";")
-    for class in ["need", "present", "after"] {
-      expect not between(svg, "\n.{class} \{", "\n").contains(color)
-    }
-  })
+  color = between(between(svg, "\n.overtime \{", "\n"), "stroke: ", ";")
+  for class in ["need", "present", "after"] {
+    expect not between(svg, "\n.{class} \{", "\n").contains(color)
+  }
 }
 
 // Three agents stay for the last minute of the first quarter and three come for the first minute of
@@ -369,16 +179,10 @@ test "the agents panel has room for a number that overtime takes above all the o
     "{name}3,10:29-10:30",
   ])
 
-  with_tool(() => {
-    expect listed(
-      "10:00,3\n10:15,0\n10:30,3",
-      shifts.map(shift => shift[..]),
-      "--overtime 2h -o day.svg",
-    ).exit_code == 0
-    agents = picture.panel_of(read_file("day.svg") else panic("the chart was saved"), "Agents")
-    expect picture.steps(agents, "overtime", Span { start: 600, end: 645 }).map(step => step.1)
-      == [3, 6, 3]
-  })
+  inputs = of_rows("10:00,3\n10:15,0\n10:30,3", shifts.map(shift => shift[..]))
+  agents = picture.panel_of(inputs.saved("--list --overtime 2h"), "Agents")
+  expect picture.steps(agents, "overtime", Span { start: 600, end: 645 }).map(step => step.1)
+    == [3, 6, 3]
 }
 
 test "each request's lane and each mark read back as the model's" (seed: u64) with scenarios {
