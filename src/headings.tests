@@ -3,17 +3,15 @@ import random { Rng }
 import ./clock { Span }
 import ./forecast
 import ./roster
-import ./sample
+import ./sample { separators }
 import ./sheet { Mistake }
-
-const marks = [",", ";", "\t", "|"]
 
 // A good file. `rows` starts with the headings, and `required` has the two columns that it needs.
 data Draft { is_roster: Bool, separator: Text, rows: sample.Table, required: List<Int> }
 
 fn punctuated(edit rng: Rng, word: Str) -> Text {
   var text = copy word
-  for mark in marks {
+  for mark in separators {
     if rng.chance(0.4) { text.add("{mark} x".repeat(1 + rng.below(4))) }
   }
 
@@ -44,27 +42,10 @@ fn draft(edit rng: Rng) -> Draft {
     }
   }
 
-  Draft { is_roster, separator: marks[rng.below(4)], rows, required }
+  Draft { is_roster, separator: separators[rng.below(4)], rows, required }
 }
 
-// Any row may have empty ones above it.
-fn Draft.file(self, edit rng: Rng) -> sample.File {
-  line_end = ["\n", "\r\n"][rng.below(2)]
-  empty_rows: List<Text> = ["", " ", @separator, "\"\"{@separator}\"\n\""]
-  var text: Text = if rng.chance(0.2) { "\u{feff}" } else { "" }, lines = List<Int>()
-  for row in @rows {
-    while rng.chance(0.3) { text.add(empty_rows[rng.below(4)] + line_end) }
-    lines.push(text.count("\n") + 1)
-    cells = row.map(cell => {
-      is_quoted = cell.contains(@separator) or cell.has('\n') or rng.chance(0.1)
-      if is_quoted { "\"{cell}\"" } else { copy cell }
-    })
-
-    text.add(cells.join(@separator) + line_end)
-  }
-
-  sample.File { text, lines }
-}
+fn Draft.file(self, edit rng: Rng) -> sample.File { sample.file_with(edit rng, @rows, @separator) }
 
 // The number of rows that the program finds in the text.
 fn Draft.rows_read(self, text: Str) -> Int {
@@ -117,7 +98,7 @@ test "a row that lacks the headings' separator is reported at its own line" (see
   var rng = random.new(seed)
   var bad = draft(edit rng)
   at = 1 + rng.below(bad.rows.size - 1)
-  mark = marks[rng.below(4)]
+  mark = separators[rng.below(4)]
   bad.rows[at] = [bad.rows[at].join(mark).replace(bad.separator, " ")]
 
   file = bad.file(edit rng)

@@ -23,6 +23,11 @@ test "with --list, --out saves the same chart, and nothing is printed if it can'
     == refusal(3, "couldn't write the chart: \"x/day.svg\": no such file or folder")
 }
 
+test "with --list too, --out can't name an input" {
+  inputs = of_rows("10:00,1\n10:15,1", ["Ana,08:00-16:00"], "name,shift")
+  expect inputs.run("--list --out roster.csv") == refusal(2, "--out would overwrite roster.csv")
+}
+
 test "whatever fails, a saved chart is the old one or the new one" {
   small_day.on_machine(() => {
     write_file("day.svg", "yesterday")

@@ -1,4 +1,4 @@
-// The numbers and the moves that the command's chart gives.
+// The numbers and the moves that the command gives.
 import server/scenarios
 import ./command { Inputs, of_rows, small_day }
 import ./picture { between, elements, shaded }
@@ -126,6 +126,18 @@ test "two moves take turns with one spare agent, past midnight" {
     moved: ["Ana to 00:00–00:10", "Ben to 00:10–00:20"],
     after: "0",
   })
+}
+
+test "last night's shift counts in the morning, and the shorter of two equal moves is listed" {
+  shifts = [
+    "Ana,21:00-09:00,08:00-08:15 (08:00-09:00)",
+    "Ben,08:00-16:00,08:15-08:30 (08:00-09:00)",
+  ]
+  inputs = of_rows("08:00,1\n08:15,1\n08:30,0\n08:45,0", shifts, "name,shift,break")
+  expect inputs.list("--moves 1") == [
+    "Ben, break: 08:15–08:30 → 08:30–08:45",
+    "Agent-hours: 0.5 short, 0.25 after moves, 0.25 after 0 of overtime",
+  ]
 }
 
 // Seven agents break together in the rush, and all of them are spare after it.

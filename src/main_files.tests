@@ -77,7 +77,7 @@ test "a name that isn't UTF-8 is reported with its line" {
   })
 }
 
-// Headings and separators
+// Headings, separators and cells
 
 // Two quarters that each need two agents.
 fn with_roster(roster: Str) -> Inputs { Inputs { ..of_rows("10:00,1\n10:15,1", []), roster } }
@@ -103,6 +103,57 @@ test "a title, or a separator that's missing, isn't blamed on a good row" {
   )
 
   expect inputs.run("--list") == refusal(1, report)
+}
+
+test "each file has its own separator, and the other marks may be in its cells" {
+  inputs = Inputs {
+    calls: "time\tcalls\tnote\n10:00\t0.5\tsale, day 1; busy\n10:15\t0\t\n",
+    roster: "\u{feff},,\r\n\r\nName|Shift|Lunch (unpaid, canteen)\r\n"
+      + "Smith, Ana|08:00-16:00|10:00-10:15 (10:00-10:30)\r\n",
+    target: command.worked_target,
+  }
+
+  expect inputs.list() == [
+    "Smith, Ana, lunch (unpaid, canteen): 10:00–10:15 → 10:15–10:30",
+    "Agent-hours: 0.25 short, 0 after moves, 0 after 0 of overtime",
+  ]
+}
+
+test "a heading that's there twice is reported at the line of the headings" {
+  expect with_roster("\n\nname,shift,Shift\nAna,08:00-12:00,13:00-16:00\n").run("--list")
+    == refusal(1, "roster.csv:3: two columns are headed \"shift\"")
+}
+
+test "a misspelled heading holds breaks, and a row that's cut short is accepted" {
+  roster = "name,shift,availability\nAna,08:00-16:00,08:00-16:00\nBen,08:00-16:00"
+  expect with_roster(roster).list()
+    == ["Agent-hours: 0.5 short, 0.5 after moves, 0.5 after 0 of overtime"]
+}
+
+test "ditto marks are reported at the row of the first" {
+  roster = "name,shift\nAna,06:00-08:00\n\",09:00-12:00\nBen,06:00-08:00\n\",09:00-12:00\n"
+  expect with_roster(roster).run("--list")
+    == refusal(1, "roster.csv:3: a quotation mark in this row isn't closed until a later row")
+}
+
+test "1.200 calls between semicolons are refused" {
+  calls = "time;calls\n10:00;990\n10:15;1.200\n"
+  expect Inputs { ..with_roster("name,shift\nAna,08:00-16:00\n"), calls }.run("--list") == refusal(
+    1,
+    "calls.csv:3: \"1.200\" could be thousands or a fraction, so write 1200 or 1.2000",
+  )
+}
+
+// The words in a caption
+
+test "the list puts a name on one line, marks a Hebrew one, and labels a break with no heading" {
+  shifts = ["\"Dev\nJr\",08:00-16:00,,10:00-10:15 (10:00-10:30)", "דנה,10:45-16:00,10:00-16:00,"]
+  inputs = of_rows("10:00,0.5\n10:15,0\n10:30,1\n10:45,0", shifts, "name,shift,available,")
+  expect inputs.list("--overtime 1h") == [
+    "Dev Jr, break: 10:00–10:15 → 10:15–10:30",
+    "דנה\u{200e}, come early: 10:30–10:45",
+    "Agent-hours: 0.5 short, 0.25 after moves, 0 after 0.25 of overtime",
+  ]
 }
 
 test "FRÜHSTÜCK isn't garbled in the list or the chart" {

@@ -46,18 +46,8 @@ pub fn day(edit rng: Rng) -> Day {
   grain = [1, 5, 15][rng.below(3)]
   var shifts = List<Shift>()
   for _ in 0..rng.below(16) {
-    // One person may have several shifts.
     span = shift_span(edit rng, hours, grain)
-    name = people[rng.below(people.size)]
-    if shifts.all(other => other.name != name or is_apart(other.span, span)) {
-      shifts.push(Shift {
-        name,
-        person: name,
-        span,
-        available: span,
-        breaks: breaks(edit rng, span, hours, grain),
-      })
-    }
+    add_shift(edit rng, edit shifts, span, hours, grain, may_respell: false)
   }
 
   needs = List.filled_by(quarters, at => {
@@ -75,17 +65,7 @@ fn day_with_offers(edit rng: Rng) -> Day {
   for _ in 0..rng.below(24) {
     start = time_between(edit rng, max(hours.start - 60, hours.end - 1440), hours.end - 1, grain)
     span = Span { start, end: time_between(edit rng, start + grain, start + 120, grain) }
-    person = people[rng.below(people.size)]
-    if shifts.all(other => other.person != person or is_apart(other.span, span)) {
-      name = if rng.chance(0.3) { other_spelling(person) } else { person }
-      shifts.push(Shift {
-        name,
-        person,
-        span,
-        available: span,
-        breaks: breaks(edit rng, span, span, grain),
-      })
-    }
+    add_shift(edit rng, edit shifts, span, span, grain, may_respell: true)
   }
 
   for edit shift in shifts {
@@ -101,6 +81,24 @@ fn day_with_offers(edit rng: Rng) -> Day {
   })
 
   Day { start: base.start, needs, shifts }
+}
+
+// Gives the shift to one of the people, unless they already work then. Most of its breaks are near
+// `busy_hours`.
+fn add_shift(
+  edit rng: Rng,
+  edit shifts: List<Shift>,
+  span: Span,
+  busy_hours: Span,
+  grain: Int,
+  may_respell: Bool,
+) {
+  person = people[rng.below(people.size)]
+  if shifts.any(other => other.person == person and not is_apart(other.span, span)) { return }
+
+  name = if may_respell and rng.chance(0.3) { other_spelling(person) } else { person }
+  pauses = breaks(edit rng, span, busy_hours, grain)
+  shifts.push(Shift { name, person, span, available: span, breaks: pauses })
 }
 
 // The budget is above 0, and either limit is often reached.
@@ -251,27 +249,39 @@ fn typed_break(edit rng: Rng, pause: Break) -> Text {
 // A file's text, and the line that each row is on.
 pub data File { text: Text, lines: List<Int> }
 
-// The first two columns may go anywhere. The others keep their order, which settles a tie.
+pub const separators = [",", ";", "\t", "|"]
+
+// The first two columns may go anywhere. The others keep their order, which settles a tie. A row
+// may stop short of an empty last cell.
 pub fn file(edit rng: Rng, rows: Table) -> File {
   var columns = List.filled_by(rows[0].size - 2, at => at + 2)
   for column in 0..2 { columns.insert(rng.below(columns.size + 1), column) }
-  separator = [",", ";", "\t"][rng.below(3)]
-  line_end = ["\n", "\r\n"][rng.below(2)]
 
+  var arranged = rows.map(row => columns.map(column => row[column]))
+  for edit row in arranged {
+    if row.last() == "" and rng.chance(0.5) { row.pop() }
+  }
+
+  separator = separators[rng.below(separators.size)]
+  file_with(edit rng, arranged, separator)
+}
+
+// Writes just these cells, in this order. Any row may have empty ones above it.
+pub fn file_with(edit rng: Rng, rows: Table, separator: Str) -> File {
+  line_end = ["\n", "\r\n"][rng.below(2)]
+  empty_rows: List<Text> = ["", " ", separator, "\"\"{separator}\"\n\""]
   var text: Text = if rng.chance(0.2) { "\u{feff}" } else { "" }, lines = List<Int>()
   for row in rows {
-    if rng.chance(0.1) { text.add(["", separator][rng.below(2)] + line_end) }
+    while rng.chance(0.3) { text.add(empty_rows[rng.below(empty_rows.size)] + line_end) }
     lines.push(text.count("\n") + 1)
-    var cells = columns.map(column => typed_cell(edit rng, row[column], separator))
-    if cells.last() == "" and rng.chance(0.5) { cells.pop() }
-    text.add(cells.join(separator) + line_end)
+    text.add(row.map(cell => typed_cell(edit rng, cell, separator)).join(separator) + line_end)
   }
 
   File { text, lines }
 }
 
 fn typed_cell(edit rng: Rng, cell: Str, separator: Str) -> Text {
-  if cell.contains(separator) or rng.chance(0.1) { return "\"{cell}\"" }
+  if cell.contains(separator) or cell.has('\n') or rng.chance(0.1) { return "\"{cell}\"" }
   if rng.chance(0.1) { " {cell} " } else { cell }
 }
 
