@@ -4,25 +4,15 @@ import ./arrows
 import ./clock
 import ./coverage { Coverage, Quarter }
 import ./erlang { Target }
-import ./moves { Move }
-import ./overtime { Plan }
+import ./outlook { Outlook, OvertimePlan }
 import ./plot { Panel, left, right, width }
 
 const style: Html = embed "style.html"
 const overtime_style: Html = embed "overtime_style.html"
 
-// A day's coverage, and what it would be `after` all the suggested moves. There's a plan for
-// `overtime` if there's a budget for it.
-pub data Outlook {
-  coverage: Coverage,
-  suggested: List<Move>,
-  after: Coverage,
-  overtime: Plan? = none,
-}
-
 pub fn draw(title: Str, target: Target, outlook: Outlook) -> Text {
   coverage = outlook.coverage
-  var height = 836 + outlook.suggested.size * arrows.lane_height
+  var height = 836 + outlook.moves.size * arrows.lane_height
   var suggestions = moves_panel(outlook, 794.0)
   if outlook.overtime is some(plan) {
     suggestions.add(overtime_style)
@@ -87,7 +77,7 @@ fn agents_panel(outlook: Outlook, top: F64, bottom: F64) -> Html {
   day = outlook.coverage.day
   quarters = outlook.coverage.quarters
   with_overtime = changed_by_overtime(outlook)
-  counts = (quarters + outlook.after.quarters + with_overtime).map(
+  counts = (quarters + outlook.after_moves.quarters + with_overtime).map(
     quarter => max(quarter.need, quarter.present)
   )
   most = F64(counts.max() else 0) + 1.0
@@ -103,7 +93,7 @@ fn agents_panel(outlook: Outlook, top: F64, bottom: F64) -> Html {
 
   svg.add(panel.steps("need", quarters.map(quarter => (quarter.span, Int(quarter.need)))))
   svg.add(panel.steps("present", quarters.map(quarter => (quarter.span, Int(quarter.present)))))
-  for at, after in outlook.after.quarters {
+  for at, after in outlook.after_moves.quarters {
     if after.present != quarters[at].present {
       svg.add(panel.steps("after", [(after.span, Int(after.present))]))
     }
@@ -120,7 +110,7 @@ fn agents_panel(outlook: Outlook, top: F64, bottom: F64) -> Html {
     :area("surplus", "Surplus"),
   ]
 
-  if not outlook.suggested.is_empty() { keys.push(:line("after", "Present after moves")) }
+  if not outlook.moves.is_empty() { keys.push(:line("after", "Present after moves")) }
   if not with_overtime.is_empty() { keys.push(:line("overtime", "Present after overtime")) }
   svg.add(plot.legend(top, keys))
   svg.add(plot.time_labels(day, bottom + 18.0))
@@ -132,8 +122,8 @@ fn agents_panel(outlook: Outlook, top: F64, bottom: F64) -> Html {
 fn changed_by_overtime(outlook: Outlook) -> List<Quarter> {
   plan = outlook.overtime else return []
   var changed = List<Quarter>()
-  for at, quarter in plan.after.quarters {
-    if quarter.present != outlook.after.quarters[at].present { changed.push(quarter) }
+  for at, quarter in plan.after_overtime.quarters {
+    if quarter.present != outlook.after_moves.quarters[at].present { changed.push(quarter) }
   }
 
   changed
@@ -174,29 +164,29 @@ fn gap_panel(coverage: Coverage, top: F64, bottom: F64) -> Html {
 }
 
 fn moves_panel(outlook: Outlook, top: F64) -> Html {
-  if outlook.suggested.is_empty() {
+  if outlook.moves.is_empty() {
     return "<text class='heading' x='{left}' y='{top - 12.0}'>No break moves are suggested</text>"
   }
 
   note =
     "No move creates or deepens a shortage, whichever you take. In all, the shortage falls from"
-      + " {missing_hours(outlook.coverage)} to {missing_hours(outlook.after)}."
-  note_y = top + F64(outlook.suggested.size * arrows.lane_height) + 20.0
+      + " {missing_hours(outlook.coverage)} to {missing_hours(outlook.after_moves)}."
+  note_y = top + F64(outlook.moves.size * arrows.lane_height) + 20.0
   """
     <text class='heading' x='{left}' y='{top - 12.0}'>Suggested break moves</text>
-    {arrows.lanes(outlook.coverage, outlook.suggested, top)}
+    {arrows.lanes(outlook.coverage, outlook.moves, top)}
     <text class='note' x='{left}' y='{note_y}'>{note}</text>
     """
 }
 
-fn overtime_panel(outlook: Outlook, plan: Plan, top: F64) -> Html {
+fn overtime_panel(outlook: Outlook, plan: OvertimePlan, top: F64) -> Html {
   var svg: Html = "<text class='heading' x='{left}' y='{top - 12.0}'>Suggested overtime</text>\n"
   var note = "No overtime is suggested"
   if not plan.requests.is_empty() {
     svg.add(arrows.request_lanes(outlook.coverage, plan.requests, top))
     minutes = plan.minutes_asked()
     asked = if minutes == 60 { "1 hour" } else { "{clock.hours_text(minutes)} hours" }
-    note = "This asks for {asked} of overtime. With all the suggestions, the shortage left is {missing_hours(plan.after)}."
+    note = "This asks for {asked} of overtime. With all the suggestions, the shortage left is {missing_hours(plan.after_overtime)}."
   }
 
   note_y = top + F64(plan.requests.size * arrows.lane_height) + 20.0

@@ -24,7 +24,7 @@ fn day_with(needs: [Size], present: [Size]) -> Outlook {
   }
 
   coverage = Coverage(shifts, forecast.with_needs(needs))
-  Outlook { coverage, suggested: [], after: coverage }
+  Outlook { coverage, moves: [], after_moves: coverage }
 }
 
 test "the lines and the shading read back as the numbers" (levels: Levels) {

@@ -1,18 +1,18 @@
 // Lists the suggestions as text, for a shift lead to paste into messages.
 import ./captions { Caption }
-import ./chart { Outlook }
 import ./clock { hours_text }
+import ./outlook { Outlook }
 
 pub fn write(outlook: Outlook) -> Text {
   shifts = outlook.coverage.shifts
   var text = ""
-  for move in outlook.suggested { text.add(line(captions.of_move(shifts, move))) }
+  for move in outlook.moves { text.add(line(captions.of_move(shifts, move))) }
 
-  after_moves = outlook.after.missing_minutes()
+  after_moves = outlook.after_moves.missing_minutes()
   var left = after_moves, asked = 0
   if outlook.overtime is some(plan) {
     for request in plan.requests { text.add(line(captions.of_request(shifts, request))) }
-    left = plan.after.missing_minutes()
+    left = plan.after_overtime.missing_minutes()
     asked = plan.minutes_asked()
   }
 

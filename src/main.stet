@@ -9,6 +9,7 @@ import ./erlang
 import ./forecast
 import ./listing
 import ./moves
+import ./outlook { Outlook, OvertimePlan }
 import ./overtime
 import ./roster
 import ./sheet { Mistake }
@@ -78,7 +79,7 @@ fn plan_overtime(
   options: Options,
   after_moves: Coverage,
   expected: forecast.Forecast,
-) -> overtime.Plan? {
+) -> OvertimePlan? {
   if options.budget == 0s { return none }
 
   limits = overtime.Limits {
@@ -88,9 +89,9 @@ fn plan_overtime(
   }
 
   requests = overtime.suggest(after_moves, limits)
-  overtime.Plan {
+  OvertimePlan {
     requests,
-    after: Coverage(overtime.apply(after_moves.shifts, requests), expected),
+    after_overtime: Coverage(overtime.apply(after_moves.shifts, requests), expected),
   }
 }
 
@@ -105,9 +106,9 @@ fn run(options: Options) {
 
   coverage = Coverage(shifts, expected)
   suggested = moves.suggest(coverage, options.max_moves)
-  after = Coverage(moves.apply(coverage.shifts, suggested), expected)
-  plan = plan_overtime(options, after, expected)
-  outlook = chart.Outlook { coverage, suggested, after, overtime: plan }
+  after_moves = Coverage(moves.apply(coverage.shifts, suggested), expected)
+  plan = plan_overtime(options, after_moves, expected)
+  outlook = Outlook { coverage, moves: suggested, after_moves, overtime: plan }
 
   // The chart comes first, so that nothing is printed if it can't be saved.
   if out is not none or not options.list {

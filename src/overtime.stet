@@ -23,11 +23,6 @@ pub table Side | label: Str {
 // The time that's added at one end of a shift. `shift` is a position in the roster.
 pub data Request { shift: Size, side: Side, span: Span }
 
-// The requests, and the coverage `after` all of them.
-pub data Plan { requests: List<Request>, after: Coverage }
-
-pub fn Plan.minutes_asked(self) -> Int { @requests.sum(request => request.span.length()) }
-
 // One end of a shift, which is rostered for `time`, and the blocks that have been added there.
 data End { shift: Size, side: Side, time: Int, blocks: Size }
 
