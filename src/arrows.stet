@@ -1,7 +1,7 @@
 // Draws each suggestion in a lane of its own. A move is an arrow from the break's old place to its
 // new, and a request for overtime is a bar that joins its shift.
 import markup
-import ./captions { Caption, left_to_right_mark }
+import ./captions { Caption }
 import ./clock { Span }
 import ./coverage { Coverage }
 import ./moves { Move }
@@ -85,19 +85,6 @@ fn request_lane(coverage: Coverage, request: Request, top: F64) -> Html {
   svg
 }
 
-// Keeps the direction of the user's words, which may be Hebrew or Arabic, from running on into the
-// times after them.
-fn self_contained(words: Str) -> Text {
-  if words.is_ascii() { return words }
-
-  var shown = ""
-  for char in words.chars {
-    if char.is_space() or not char.is_unsafe_to_print() { shown.push_char(char) }
-  }
-
-  shown + left_to_right_mark
-}
-
 // The span has to overlap the day, as a break that's worth moving does, but it may stick out.
 fn visible_part(span: Span, day: Span) -> Span {
   Span { start: max(span.start, day.start), end: min(span.end, day.end) }
@@ -113,8 +100,8 @@ fn arrow(from: F64, to: F64, y: F64) -> Html {
 
 // The caption goes beside the window if there's room, and otherwise above it.
 fn caption(words: Caption, day: Span, window: Span, baseline: F64, upper_baseline: F64) -> Html {
-  name = self_contained(words.name)
-  details = ", {self_contained(words.label)}: {words.times}"
+  name = captions.for_chart(words.name)
+  details = ", {captions.for_chart(words.label)}: {words.times}"
   size = plot.fitting_size(name + details, 13.0)
   width = size * plot.ems(name + details)
   (before, after) = (px(plot.x(day, window.start) - 10.0), px(plot.x(day, window.end) + 10.0))

@@ -22,29 +22,7 @@ pub fn write(outlook: Outlook) -> Text {
 }
 
 fn line(caption: Caption) -> Text {
-  "{on_one_line(caption.name)}, {on_one_line(caption.label)}: {caption.times}\n"
-}
-
-// The mark keeps the direction of the words from running on into the times. It's pasted along with
-// them, so it's added only where it's needed.
-fn on_one_line(words: Str) -> Text {
-  var spaced = ""
-  for char in words.chars {
-    if not char.is_unsafe_to_print() {
-      spaced.push_char(char)
-    } else if char.is_space() {
-      spaced.push(' ')
-    }
-  }
-
-  shown = spaced.words().list().join(" ")
-  if shown.char_list().any(is_right_to_left) { shown + captions.left_to_right_mark } else { shown }
-}
-
-// These are the ranges that Unicode keeps for Hebrew, Arabic and the other such scripts.
-fn is_right_to_left(char: Char) -> Bool {
-  char is '\u{590}'..='\u{8ff}' | '\u{fb1d}'..='\u{fdff}' | '\u{fe70}'..='\u{fefe}'
-    | '\u{10800}'..='\u{10fff}' | '\u{1e800}'..='\u{1efff}'
+  "{captions.for_list(caption.name)}, {captions.for_list(caption.label)}: {caption.times}\n"
 }
 
 test "a name or a heading is put on one line, without control characters" {
@@ -59,12 +37,6 @@ test "a name or a heading is put on one line, without control characters" {
   )
   expect line(Caption { name: words, label: words, times: "09:00–09:15" })
     == "Dev Jr, Dev Jr: 09:00–09:15\n"
-}
-
-test "only right-to-left words are followed by a mark" {
-  expect on_one_line("Chloé 山田\u{3000}太郎") == "Chloé 山田\u{3000}太郎"
-  words = each("הפסקה", "سارة 2")
-  expect on_one_line(words) == "{words}\u{200e}"
 }
 
 test "whatever its words, a caption takes one line" (name: Text, label: Text) {
