@@ -1,6 +1,6 @@
 // Draws a day's coverage as SVG.
 import markup
-import ./arrows
+import ./lanes
 import ./clock
 import ./coverage { Coverage, Quarter }
 import ./erlang { Target }
@@ -12,12 +12,12 @@ const overtime_style: Html = embed "overtime_style.html"
 
 pub fn draw(title: Str, target: Target, outlook: Outlook) -> Text {
   coverage = outlook.coverage
-  var height = 836 + outlook.moves.size * arrows.lane_height
+  var height = 836.0 + lanes.height(outlook.moves.size)
   var suggestions = moves_panel(outlook, 794.0)
   if outlook.overtime is some(plan) {
     suggestions.add(overtime_style)
-    suggestions.add(overtime_panel(outlook, plan, F64(height + 32)))
-    height += 74 + plan.requests.size * arrows.lane_height
+    suggestions.add(overtime_panel(outlook, plan, height + 32.0))
+    height += 74.0 + lanes.height(plan.requests.size)
   }
 
   svg: Html = """
@@ -171,10 +171,10 @@ fn moves_panel(outlook: Outlook, top: F64) -> Html {
   note =
     "No move creates or deepens a shortage, whichever you take. In all, the shortage falls from"
       + " {missing_hours(outlook.coverage)} to {missing_hours(outlook.after_moves)}."
-  note_y = top + F64(outlook.moves.size * arrows.lane_height) + 20.0
+  note_y = top + lanes.height(outlook.moves.size) + 20.0
   """
     <text class='heading' x='{left}' y='{top - 12.0}'>Suggested break moves</text>
-    {arrows.lanes(outlook.coverage, outlook.moves, top)}
+    {lanes.of_moves(outlook.coverage, outlook.moves, top)}
     <text class='note' x='{left}' y='{note_y}'>{note}</text>
     """
 }
@@ -183,13 +183,13 @@ fn overtime_panel(outlook: Outlook, plan: OvertimePlan, top: F64) -> Html {
   var svg: Html = "<text class='heading' x='{left}' y='{top - 12.0}'>Suggested overtime</text>\n"
   var note = "No overtime is suggested"
   if not plan.requests.is_empty() {
-    svg.add(arrows.request_lanes(outlook.coverage, plan.requests, top))
+    svg.add(lanes.of_requests(outlook.coverage, plan.requests, top))
     minutes = plan.minutes_asked()
     asked = if minutes == 60 { "1 hour" } else { "{clock.hours_text(minutes)} hours" }
     note = "This asks for {asked} of overtime. With all the suggestions, the shortage left is {missing_hours(plan.after_overtime)}."
   }
 
-  note_y = top + F64(plan.requests.size * arrows.lane_height) + 20.0
+  note_y = top + lanes.height(plan.requests.size) + 20.0
   svg.add("<text class='note' x='{left}' y='{note_y}'>{note}</text>\n")
   svg
 }

@@ -2,7 +2,7 @@ import random
 import unicode
 import ./forecast
 import ./picture
-import ./roster { Break, Shift }
+import ./roster { Break }
 
 // The lane of a move from 13:00 to 13:15, on a day from 09:00 to 21:00.
 fn lane_for(name: Str, label: Str, window: Span = Span { start: 780, end: 810 }) -> picture.Lane {
@@ -13,7 +13,7 @@ fn lane_for(name: Str, label: Str, window: Span = Span { start: 780, end: 810 })
     expected,
   )
   move = Move { shift: 0, pause: 0, to: Span { start: 795, end: 810 } }
-  picture.lanes(lanes(coverage, [move], 0.0).xml())[0]
+  picture.lanes(of_moves(coverage, [move], 0.0).xml())[0]
 }
 
 // By Unicode's rules, numbers follow the direction of the last letter or mark before them, unless a
