@@ -1,23 +1,47 @@
 // Draws a day's coverage as SVG.
 import markup
-import ./lanes
 import ./clock
 import ./coverage { Coverage, Quarter }
 import ./erlang { Target }
+import ./lanes
 import ./outlook { Outlook, OvertimePlan }
 import ./plot { Panel, left, right, width }
 
 const style: Html = embed "style.html"
+
+// These styles are written only with the overtime panel, so that a chart with no budget has no
+// trace of overtime.
 const overtime_style: Html = embed "overtime_style.html"
+
+// The title, the summary and the target.
+const header_height = 110.0
+const heading_height = 32.0
+
+// A panel's place down the page. Its heading is above `top`, and any time labels or note are
+// between `bottom` and `end`, where the next panel begins.
+data Band { top: F64, bottom: F64, end: F64 }
+
+fn band_from(start: F64, height: F64, footer: F64) -> Band {
+  top = start + heading_height
+  Band { top, bottom: top + height, end: top + height + footer }
+}
+
+const calls_band = band_from(header_height, height: 60.0, footer: 16.0)
+const agents_band = band_from(calls_band.end, height: 280.0, footer: 34.0)
+const gap_band = band_from(agents_band.end, height: 130.0, footer: 36.0)
+
+fn suggestions_band(start: F64, count: Int) -> Band {
+  band_from(start, height: lanes.height(count), footer: 42.0)
+}
 
 pub fn draw(title: Str, target: Target, outlook: Outlook) -> Text {
   coverage = outlook.coverage
-  var height = 836.0 + lanes.height(outlook.moves.size)
-  var suggestions = moves_panel(outlook, 794.0)
+  moves_band = suggestions_band(gap_band.end, outlook.moves.size)
+  var suggestions = moves_panel(outlook, moves_band), height = moves_band.end
   if outlook.overtime is some(plan) {
-    suggestions.add(overtime_style)
-    suggestions.add(overtime_panel(outlook, plan, height + 32.0))
-    height += 74.0 + lanes.height(plan.requests.size)
+    overtime_band = suggestions_band(moves_band.end, plan.requests.size)
+    suggestions.add(overtime_panel(coverage, plan, overtime_band))
+    height = overtime_band.end
   }
 
   svg: Html = """
@@ -27,11 +51,11 @@ pub fn draw(title: Str, target: Target, outlook: Outlook) -> Text {
     <text class='title' x='{left}' y='44' font-size='{plot.fitting_size(title, 24.0)}'>{title}</text>
     <text class='summary' x='{left}' y='72'>{describe_shortages(coverage)}</text>
     <text class='note' x='{left}' y='94'>{describe_target(target)}</text>
-    {calls_panel(coverage, 142.0, 202.0)}
-    {agents_panel(outlook, 250.0, 530.0)}
-    {gap_panel(coverage, 596.0, 726.0)}
+    {calls_panel(coverage, calls_band)}
+    {agents_panel(outlook, agents_band)}
+    {gap_panel(coverage, gap_band)}
     {suggestions}
-    {tooltips(coverage, 142.0, 726.0)}</svg>
+    {tooltips(coverage, calls_band.top, gap_band.bottom)}</svg>
 
     """
   svg.xml()
@@ -60,10 +84,10 @@ fn missing_hours(coverage: Coverage) -> Text {
   if minutes == 60 { "1 agent-hour" } else { "{clock.hours_text(minutes)} agent-hours" }
 }
 
-fn calls_panel(coverage: Coverage, top: F64, bottom: F64) -> Html {
+fn calls_panel(coverage: Coverage, band: Band) -> Html {
   most = max(coverage.quarters.map(quarter => quarter.calls).max() else 0.0, 1.0)
   step = plot.round_step(most, 3)
-  panel = Panel(coverage.day, top, bottom, 0.0, most, step)
+  panel = Panel(coverage.day, band.top, band.bottom, 0.0, most, step)
 
   var svg = panel.axis("Calls expected", step)
   for quarter in coverage.quarters {
@@ -73,7 +97,7 @@ fn calls_panel(coverage: Coverage, top: F64, bottom: F64) -> Html {
   svg
 }
 
-fn agents_panel(outlook: Outlook, top: F64, bottom: F64) -> Html {
+fn agents_panel(outlook: Outlook, band: Band) -> Html {
   day = outlook.coverage.day
   quarters = outlook.coverage.quarters
   with_overtime = changed_by_overtime(outlook)
@@ -82,7 +106,7 @@ fn agents_panel(outlook: Outlook, top: F64, bottom: F64) -> Html {
   )
   most = F64(counts.max() else 0) + 1.0
   step = plot.round_step(most, 10)
-  panel = Panel(day, top, bottom, 0.0, most, step)
+  panel = Panel(day, band.top, band.bottom, 0.0, most, step)
 
   var svg = panel.axis("Agents", step)
   for quarter in quarters {
@@ -112,8 +136,8 @@ fn agents_panel(outlook: Outlook, top: F64, bottom: F64) -> Html {
 
   if not outlook.moves.is_empty() { keys.push(:line("after", "Present after moves")) }
   if not with_overtime.is_empty() { keys.push(:line("overtime", "Present after overtime")) }
-  svg.add(plot.legend(top, keys))
-  svg.add(plot.time_labels(day, bottom + 18.0))
+  svg.add(plot.legend(band.top, keys))
+  svg.add(plot.time_labels(day, band.bottom + 18.0))
   svg
 }
 
@@ -131,13 +155,13 @@ fn changed_by_overtime(outlook: Outlook) -> List<Quarter> {
 
 // The shortages and surpluses on a scale of their own, since in a large center they're too thin to
 // read from the panel above.
-fn gap_panel(coverage: Coverage, top: F64, bottom: F64) -> Html {
+fn gap_panel(coverage: Coverage, band: Band) -> Html {
   quarters = coverage.quarters
   deepest = F64(quarters.map(quarter => quarter.shortage()).max() else 0)
   highest = F64(quarters.map(quarter => quarter.surplus()).max() else 0)
   label_room = max(deepest + highest, 1.0) * 0.15
   step = plot.round_step(deepest + highest + label_room, 5)
-  panel = Panel(coverage.day, top, bottom, -deepest - label_room, highest, step)
+  panel = Panel(coverage.day, band.top, band.bottom, -deepest - label_room, highest, step)
 
   var svg = panel.axis("Present minus needed", step)
   for quarter in quarters {
@@ -159,39 +183,44 @@ fn gap_panel(coverage: Coverage, top: F64, bottom: F64) -> Html {
     svg.add("<text class='depth middle' x='{x}' y='{y}'>−{worst.shortage()}</text>\n")
   }
 
-  svg.add(plot.time_labels(coverage.day, bottom + 18.0))
+  svg.add(plot.time_labels(coverage.day, band.bottom + 18.0))
   svg
 }
 
-fn moves_panel(outlook: Outlook, top: F64) -> Html {
+fn moves_panel(outlook: Outlook, band: Band) -> Html {
   if outlook.moves.is_empty() {
-    return "<text class='heading' x='{left}' y='{top - 12.0}'>No break moves are suggested</text>"
+    return plot.heading("No break moves are suggested", band.top)
   }
 
-  note =
-    "No move creates or deepens a shortage, whichever you take. In all, the shortage falls from"
-      + " {missing_hours(outlook.coverage)} to {missing_hours(outlook.after_moves)}."
-  note_y = top + lanes.height(outlook.moves.size) + 20.0
-  """
-    <text class='heading' x='{left}' y='{top - 12.0}'>Suggested break moves</text>
-    {lanes.of_moves(outlook.coverage, outlook.moves, top)}
-    <text class='note' x='{left}' y='{note_y}'>{note}</text>
-    """
+  drawn = lanes.of_moves(outlook.coverage, outlook.moves, band.top)
+  suggestions_panel("Suggested break moves", "{drawn}\n", describe_moves(outlook), band)
 }
 
-fn overtime_panel(outlook: Outlook, plan: OvertimePlan, top: F64) -> Html {
-  var svg: Html = "<text class='heading' x='{left}' y='{top - 12.0}'>Suggested overtime</text>\n"
-  var note = "No overtime is suggested"
-  if not plan.requests.is_empty() {
-    svg.add(lanes.of_requests(outlook.coverage, plan.requests, top))
-    minutes = plan.minutes_asked()
-    asked = if minutes == 60 { "1 hour" } else { "{clock.hours_text(minutes)} hours" }
-    note = "This asks for {asked} of overtime. With all the suggestions, the shortage left is {missing_hours(plan.after_overtime)}."
-  }
+fn describe_moves(outlook: Outlook) -> Text {
+  "No move creates or deepens a shortage, whichever you take. In all, the shortage falls from"
+    + " {missing_hours(outlook.coverage)} to {missing_hours(outlook.after_moves)}."
+}
 
-  note_y = top + lanes.height(plan.requests.size) + 20.0
-  svg.add("<text class='note' x='{left}' y='{note_y}'>{note}</text>\n")
-  svg
+fn overtime_panel(coverage: Coverage, plan: OvertimePlan, band: Band) -> Html {
+  drawn = lanes.of_requests(coverage, plan.requests, band.top)
+  panel = suggestions_panel("Suggested overtime", drawn, describe_overtime(plan), band)
+  "{overtime_style}{panel}\n"
+}
+
+fn describe_overtime(plan: OvertimePlan) -> Text {
+  if plan.requests.is_empty() { return "No overtime is suggested" }
+
+  minutes = plan.minutes_asked()
+  asked = if minutes == 60 { "1 hour" } else { "{clock.hours_text(minutes)} hours" }
+  "This asks for {asked} of overtime. With all the suggestions, the shortage left is"
+    + " {missing_hours(plan.after_overtime)}."
+}
+
+fn suggestions_panel(heading: Str, drawn_lanes: Html, note: Str, band: Band) -> Html {
+  """
+    {plot.heading(heading, band.top)}
+    {drawn_lanes}<text class='note' x='{left}' y='{band.bottom + 20.0}'>{note}</text>
+    """
 }
 
 // A clear column over each quarter, which gives its numbers when it's pointed at.

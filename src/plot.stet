@@ -58,9 +58,14 @@ pub fn Panel.new(day: Span, top: F64, bottom: F64, low: F64, high: F64, step: F6
   Panel { day, top, bottom, low: (low / step).floor() * step, high: (high / step).ceil() * step }
 }
 
+// The heading of the panel that starts at `top`.
+pub fn heading(words: Str, top: F64) -> Html {
+  "<text class='heading' x='{left}' y='{top - 12.0}'>{words}</text>"
+}
+
 // The panel's heading, and a labeled line at each step.
-pub fn Panel.axis(self, heading: Str, step: F64) -> Html {
-  var svg: Html = "<text class='heading' x='{left}' y='{@top - 12.0}'>{heading}</text>\n"
+pub fn Panel.axis(self, name: Str, step: F64) -> Html {
+  var svg: Html = "{heading(name, @top)}\n"
   svg.add(hour_lines(@day, @top, @bottom))
   var value = @low
   while value <= @high {
