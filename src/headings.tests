@@ -104,28 +104,3 @@ test "a row that lacks the headings' separator is reported at its own line" (see
   file = bad.file(edit rng)
   expect bad.mistake_in(file.text).line == file.lines[at]
 }
-
-// Puts a quotation mark before one cell and after one in a later row. Either may replace its cell.
-fn with_stray_quotes(edit rng: Rng, given: sample.Table) -> Text {
-  var rows = given.map(row => row.map(cell => cell.replace(",", "")))
-  first = rng.below(rows.size - 1)
-  last = first + 1 + rng.below(rows.size - 1 - first)
-  opening = rng.below(rows[0].size)
-  closing = if rng.chance(0.7) { opening } else { rng.below(rows[0].size) }
-  rows[first][opening] = if rng.chance(0.5) { "\"" } else { "\"{rows[first][opening]}" }
-  rows[last][closing] = if rng.chance(0.5) { "\"" } else { "{rows[last][closing]}\"" }
-  separator = [",", ";", "\t"][rng.below(3)]
-  rows.map(row => row.join(separator)).join(["\n", "\r\n"][rng.below(2)])
-}
-
-test "wherever quotation marks stray, a file is refused or has all its rows" (seed: u64) {
-  var rng = random.new(seed)
-  var day = sample.day(edit rng)
-  while day.shifts.is_empty() { day = sample.day(edit rng) }
-
-  calls = with_stray_quotes(edit rng, sample.calls_table(edit rng, day))
-  expect (forecast.read(calls, sample.target).quarters.size == day.needs.size) catch _ { true }
-
-  shifts = with_stray_quotes(edit rng, sample.roster_table(edit rng, day))
-  expect (roster.read(shifts, day.hours()).size == day.shifts.size) catch _ { true }
-}

@@ -1,7 +1,7 @@
 // Reads the CSV files that a spreadsheet saves.
 import csv
 import unicode
-import ./clock
+import ./stray_quotes
 
 const separators: [csv.Separator; 4] = [',', ';', '\t', '|']
 
@@ -31,33 +31,13 @@ pub fn decode(bytes: [u8]) -> Text {
 // short ones are filled with empty cells.
 pub fn read(text: Str, required: [Str]) -> Sheet {
   (lines_above, body) = from_headings(text)
-  separator = separator_for(body, required, lines_above + 1)
-  var reader = csv.reader_with_blank_lines(body, separator)
-  var rows = List<Row>(), has_tall_heading = false
-  while (reader.next() catch e {
-    fail Mistake { line: lines_above + e.line, message: "{e.kind.message()}" }
-  }) {
-    line = lines_above + reader.line
-    if reader.row.any(cell => holds_a_row(cell, separator)) { fail stray_quote(line) }
-
-    if rows.is_empty() { has_tall_heading = reader.row.any(cell => cell.has('\n')) }
-    cells: List<Text> = reader.row.map(cell => copy unicode.trim(cell))
-    if not is_empty_row(cells) { rows.push(Row { line, cells }) }
-  }
-
-  top = rows.remove(0)
-  if has_tall_heading and has_extra_headings(top, rows) { fail stray_quote(top.line) }
+  (separator, top) = read_headings(body, required, lines_above + 1)
+  var rows = split_rows(body, separator, lines_above)
+  _ = rows.remove(0)  // These are the headings again.
+  stray_quotes.check_headings(top, rows)
 
   headings = top.cells.map(cell => heading_in(cell))
-  for edit row in rows {
-    if row.cells.size > headings.size {
-      fail Mistake { line: row.line, message: "this row has more cells than there are headings" }
-    }
-
-    row.cells.grow_to(headings.size, "")
-  }
-
-  Sheet { separator, heading_line: top.line, headings, rows }
+  Sheet { separator, heading_line: top.line, headings, rows: padded(rows, headings.size) }
 }
 
 // Returns the number of lines above the first row that isn't empty, and the text from that row on.
@@ -83,14 +63,15 @@ fn empty_row_height(text: Str) -> Int? {
   none
 }
 
-// The first separator with which the text's first row, on `line`, has the `required` headings. If
-// there's none, the one that comes closest says which heading is missing.
-fn separator_for(text: Str, required: [Str], line: Int) -> csv.Separator {
+// Returns the first separator with which the text's first row, on `line`, has the `required`
+// headings, and that row as it's written. If there's none, the one that comes closest says which
+// heading is missing.
+fn read_headings(text: Str, required: [Str], line: Int) -> (csv.Separator, Row) {
   var misses = List<List<Str>>()
   for separator in separators {
     cells = first_row(text, separator) else continue
     missing = required.filter(heading => not cells.any(cell => heading_in(cell) == heading))
-    if missing.is_empty() { return separator }
+    if missing.is_empty() { return (separator, Row { line, cells }) }
     misses.push(missing)
   }
 
@@ -108,6 +89,33 @@ fn first_row(text: Str, separator: csv.Separator) -> List<Text>? {
   var reader = csv.reader_with_blank_lines(text, separator)
   _ = reader.next() catch _ { return none }
   reader.row
+}
+
+// The rows that aren't empty, with their cells trimmed.
+fn split_rows(text: Str, separator: csv.Separator, lines_above: Int) -> List<Row> {
+  var reader = csv.reader_with_blank_lines(text, separator), rows = List<Row>()
+  while (reader.next() catch e {
+    fail Mistake { line: lines_above + e.line, message: "{e.kind.message()}" }
+  }) {
+    line = lines_above + reader.line
+    stray_quotes.check_row(reader.row, line, separator)
+    cells: List<Text> = reader.row.map(cell => copy unicode.trim(cell))
+    if not is_empty_row(cells) { rows.push(Row { line, cells }) }
+  }
+
+  rows
+}
+
+fn padded(take rows: List<Row>, width: Size) -> List<Row> {
+  for edit row in rows {
+    if row.cells.size > width {
+      fail Mistake { line: row.line, message: "this row has more cells than there are headings" }
+    }
+
+    row.cells.grow_to(width, "")
+  }
+
+  rows
 }
 
 fn is_empty_row(cells: [Text]) -> Bool { cells.all(cell => unicode.trim(cell).is_empty()) }
@@ -129,29 +137,6 @@ fn has_other_capital(text: Str) -> Bool {
 
 fn missing_heading(heading: Str, line: Int) -> Mistake {
   Mistake { line, message: "no column is headed \"{heading}\"" }
-}
-
-// Two stray quotation marks, such as ditto marks, make one cell of all that's between them. Every
-// row of our files has a time or a span between its separators, which a name or a note seldom has.
-fn holds_a_row(cell: Str, separator: csv.Separator) -> Bool {
-  cell.has('\n') and cell.lines().any(line => {
-    line.has(separator) and line.split(separator).any(piece => is_time_or_span(piece))
-  })
-}
-
-// If the first mark is in a heading, the cells after the second pass for more headings. A row of
-// one cell is no sign of that, as it lacks its separator, and is to be reported at its own line.
-fn has_extra_headings(top: Row, rows: [Row]) -> Bool {
-  top.cells.any(cell => is_time_or_span(cell))
-    or rows.all(row => 1 < row.cells.size < top.cells.size)
-}
-
-fn stray_quote(line: Int) -> Mistake {
-  Mistake { line, message: "a quotation mark in this row isn't closed until a later row" }
-}
-
-fn is_time_or_span(text: Str) -> Bool {
-  clock.parse_time(text) is not none or clock.parse_span(text) is not none
 }
 
 // The position of the column that has this heading.
@@ -186,15 +171,6 @@ test "a spreadsheet's habits are accepted" {
 
 test "a line break in a cell counts toward the lines after it" {
   expect read("name\n\"Ana\nB\"\nBo\n", ["name"]).rows.map(row => row.line) == [2, 4]
-}
-
-test "a name, a note or a break may take several lines" {
-  cell = each("Dev,\nJr", "sale at\n09:15\nso busy, maybe", "12:00-12:30\n(11:00-14:00)")
-  expect read("a,b\n1,\"{cell}\"\n", ["a", "b"]).rows == [Row { line: 2, cells: ["1", cell] }]
-}
-
-test "a heading may take several lines" {
-  expect read("name,\"lunch\n12:00-14:00\",tea\nAna,,\n", ["name"]).headings.size == 3
 }
 
 test "a broken file is refused" {
