@@ -38,6 +38,7 @@ pub fn read(text: Str, day: Span) -> List<Shift> {
     none
   }
 
+  labels = file.written_headings.map(heading => break_label(heading))
   var shifts = List<Shift>(), worked = Map<Text, List<Span>>()
   for at, row in file.rows {
     invariant matches_rows(shifts, file, file.rows[..at], day)
@@ -53,7 +54,7 @@ pub fn read(text: Str, day: Span) -> List<Shift> {
 
       if column == name_column or column == shift_column or column == available_column { continue }
       if cell.is_empty() { continue }
-      shift.breaks.push(read_break(cell, file.headings[column], shift, row.line))
+      shift.breaks.push(read_break(cell, labels[column], shift, row.line))
     }
 
     edit spans = worked.get_or_insert(shift.person, [])
@@ -155,7 +156,7 @@ fn read_available(cell: Str, shift: Span, line: Int) -> Span {
 }
 
 // Reads a break that's to be added to `shift`.
-fn read_break(cell: Str, heading: Str, shift: Shift, line: Int) -> Break {
+fn read_break(cell: Str, label: Str, shift: Shift, line: Int) -> Break {
   claim if succeeds { matches_break_cell(result, cell, shift.span) }
   claim if succeeds {
     every other in shift.breaks { is_apart(other.span, result.span) }
@@ -184,7 +185,7 @@ fn read_break(cell: Str, heading: Str, shift: Shift, line: Int) -> Break {
     fail Mistake { line, message: "the break {span} overlaps the break {other.span}" }
   }
 
-  Break { label: if heading.is_empty() { "break" } else { heading }, span, window }
+  Break { label, span, window }
 }
 
 // Returns the break and its window.
@@ -193,4 +194,20 @@ fn parse_break(cell: Str) -> (Span, Span)? {
   span = try clock.parse_span(span_text)
   window_text = rest else return (span, span)
   (span, try clock.parse_span(try window_text.strip_suffix(")")))
+}
+
+// What the breaks under this heading are called. It's the heading in lower case, unless that has a
+// capital outside A to Z, even one whose accent was typed apart from its letter.
+fn break_label(heading: Str) -> Text {
+  if heading.is_empty() { return "break" }
+
+  keeps_case = has_other_capital(heading) or has_other_capital(unicode.nfc(heading))
+  if keeps_case { heading } else { heading.lower_ascii() }
+}
+
+fn has_other_capital(text: Str) -> Bool {
+  text.char_list().any(char => {
+    is_capital = unicode.is_upper(char) or unicode.category(char) is :titlecase_letter
+    is_capital and char is not 'A'..='Z'
+  })
 }

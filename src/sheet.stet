@@ -8,11 +8,13 @@ const separators: [csv.Separator; 4] = [',', ';', '\t', '|']
 // A mistake in one of the user's files.
 pub data Mistake { line: Int, message: Text }
 
-// The headings are as `heading_in` gives them, and the cells have no spaces around them.
+// A column is found by its entry in `headings`, where A to Z are in lower case. No heading or cell
+// has spaces around it.
 pub type Sheet {
   pub readonly separator: csv.Separator,
   pub readonly heading_line: Int,
   pub readonly headings: List<Text>,
+  pub readonly written_headings: List<Text>,
   pub readonly rows: List<Row>,
 }
   claim every row in @rows { row.cells.size == @headings.size }
@@ -36,8 +38,13 @@ pub fn read(text: Str, required: [Str]) -> Sheet {
   _ = rows.remove(0)  // These are the headings again.
   stray_quotes.check_headings(top, rows)
 
-  headings = top.cells.map(cell => heading_in(cell))
-  Sheet { separator, heading_line: top.line, headings, rows: padded(rows, headings.size) }
+  Sheet {
+    separator,
+    heading_line: top.line,
+    headings: top.cells.map(cell => key_of(cell)),
+    written_headings: top.cells.map(cell => copy unicode.trim(cell)),
+    rows: padded(rows, top.cells.size),
+  }
 }
 
 // Returns the number of lines above the first row that isn't empty, and the text from that row on.
@@ -70,7 +77,7 @@ fn read_headings(text: Str, required: [Str], line: Int) -> (csv.Separator, Row) 
   var misses = List<List<Str>>()
   for separator in separators {
     cells = first_row(text, separator) else continue
-    missing = required.filter(heading => not cells.any(cell => heading_in(cell) == heading))
+    missing = required.filter(heading => not cells.any(cell => key_of(cell) == heading))
     if missing.is_empty() { return (separator, Row { line, cells }) }
     misses.push(missing)
   }
@@ -120,20 +127,8 @@ fn padded(take rows: List<Row>, width: Size) -> List<Row> {
 
 fn is_empty_row(cells: [Text]) -> Bool { cells.all(cell => unicode.trim(cell).is_empty()) }
 
-// A heading with a capital outside A to Z keeps its case, even if an accent was typed apart from
-// its letter. The others are put in lower case.
-fn heading_in(cell: Str) -> Text {
-  written = unicode.trim(cell)
-  keeps_case = has_other_capital(written) or has_other_capital(unicode.nfc(written))
-  if keeps_case { written } else { written.lower_ascii() }
-}
-
-fn has_other_capital(text: Str) -> Bool {
-  text.char_list().any(char => {
-    is_capital = unicode.is_upper(char) or unicode.category(char) is :titlecase_letter
-    is_capital and char is not 'A'..='Z'
-  })
-}
+// What a column is found by. The headings that we look for are all ASCII.
+fn key_of(heading: Str) -> Text { unicode.trim(heading).lower_ascii() }
 
 fn missing_heading(heading: Str, line: Int) -> Mistake {
   Mistake { line, message: "no column is headed \"{heading}\"" }
