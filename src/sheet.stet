@@ -32,6 +32,10 @@ pub fn decode(bytes: [u8]) -> Text {
 // The first row that isn't empty has to have the `required` headings. Empty rows are left out, and
 // short ones are filled with empty cells.
 pub fn read(text: Str, required: [Str]) -> Sheet {
+  claim if succeeds {
+    every heading in required { result.headings.has(heading) }
+  }
+
   (lines_above, body) = from_headings(text)
   (separator, top) = read_headings(body, required, lines_above + 1)
   var rows = split_rows(body, separator, lines_above)
@@ -88,7 +92,7 @@ fn read_headings(text: Str, required: [Str], line: Int) -> (csv.Separator, Row) 
     fail Mistake { line, message }
   }
 
-  fail missing_heading(closest[0], line)
+  fail Mistake { line, message: "no column is headed \"{closest[0]}\"" }
 }
 
 // Returns none if the row isn't CSV with this separator.
@@ -130,12 +134,10 @@ fn is_empty_row(cells: [Text]) -> Bool { cells.all(cell => unicode.trim(cell).is
 // What a column is found by. The headings that we look for are all ASCII.
 fn key_of(heading: Str) -> Text { unicode.trim(heading).lower_ascii() }
 
-fn missing_heading(heading: Str, line: Int) -> Mistake {
-  Mistake { line, message: "no column is headed \"{heading}\"" }
-}
-
-// The position of the column that has this heading.
+// The position of the only column that has this heading. `read` has reported any required heading
+// that's missing, so only an optional one has to be looked for first.
 pub fn Sheet.column(self, heading: Str) -> Int {
+  proved require @headings.has(heading)
   claim if succeeds {
     0 <= result < @headings.size and @headings[result] == heading
   }
@@ -148,7 +150,7 @@ pub fn Sheet.column(self, heading: Str) -> Int {
     fail Mistake { line: @heading_line, message: "two columns are headed \"{heading}\"" }
   }
 
-  @headings.find_where(each => each == heading) else fail missing_heading(heading, @heading_line)
+  @headings.find_where(each => each == heading) else never
 }
 
 // The row's cell under this heading.
@@ -172,7 +174,8 @@ test "a broken file is refused" {
   expect read("\n", ["a", "b"]) fails Mistake { line: 1, .. }
   expect read("a,b\n1,2\n1,2,3\n", ["a", "b"]) fails Mistake { line: 3, .. }
   expect read("a,b\n1,\"2\n", ["a", "b"]) fails Mistake { line: 2, .. }
-  expect read("\na,b,A\n", ["a", "b"]).column(each("a", "c")) fails Mistake { line: 2, .. }
+  expect read("\na,b,A\n", ["a", "b"]).column("a") fails Mistake { line: 2, .. }
+  expect read("\na,b,A\n", ["a", "c"]) fails Mistake { line: 2, .. }
 }
 
 test "the separator is the first of comma, semicolon, tab and bar that gives the headings" {
