@@ -4,10 +4,10 @@ part roster_proofs
 import unicode
 import ./clock { Span }
 import ./coverage
+import ./names { person_named }
 import ./sheet { Mistake, Row, Sheet }
 
 const required_headings = ["name", "shift"]
-const dot_above = '\u{307}'
 
 // The whole break has to fit in `window`. A break that can't be moved is its own window.
 pub data Break { label: Text, span: Span, window: Span }
@@ -67,35 +67,6 @@ pub fn read(text: Str, day: Span) -> List<Shift> {
   }
 
   shifts
-}
-
-// Who a name stands for. Case, the spacing of its words and characters that can't be seen make no
-// difference, since a shift lead couldn't tell such names apart.
-fn person_named(name: Str) -> Text {
-  var visible = ""
-  for char in name.chars {
-    is_invisible = unicode.is_default_ignorable(char) or unicode.category(char) is :control
-    if char.is_space() or not is_invisible { visible.push_char(char) }
-  }
-
-  without_marks_of_case(unicode.name_key(unicode.words(visible).join(" ")))
-}
-
-// Removes what a change of case can add or lose: the dot on an i, since Turkish pairs i with İ and
-// ı with I, and the accents on Greek letters. `key` is in lower case.
-fn without_marks_of_case(key: Str) -> Text {
-  var plain = "", base: Char = ' '
-  for char in unicode.nfd(key).replace("ı", "i").chars {
-    if unicode.category(char) is not :nonspacing_mark {
-      base = char
-    } else if (base == 'i' and char == dot_above) or unicode.script(base) is :greek {
-      continue
-    }
-
-    plain.push_char(char)
-  }
-
-  plain
 }
 
 // The shift has no breaks yet.
