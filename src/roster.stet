@@ -8,6 +8,7 @@ import ./names { person_named }
 import ./sheet { Mistake, Row, Sheet }
 
 const required_headings = ["name", "shift"]
+const twelve_hour_times = Span { start: 1 * 60, end: 13 * 60 }  // From 1:00 to 12:59.
 
 // The whole break has to fit in `window`. A break that can't be moved is its own window.
 pub data Break { label: Text, span: Span, window: Span }
@@ -16,9 +17,10 @@ pub data Break { label: Text, span: Span, window: Span }
 // the shift's own span if it can have none.
 pub data Shift { name: Text, person: Text, span: Span, available: Span, breaks: List<Break> }
 
-// Each shift is taken to start in the 24 hours before the end of `day`. Every column but the name,
-// the shift and the available hours holds breaks, so that a heading that we don't know can't hide
-// one.
+// Where these cells are in a row.
+data Columns { name: Int, shift: Int, available: Int? }
+
+// Each shift is taken to start in the 24 hours before the end of `day`.
 pub fn read(text: Str, day: Span) -> List<Shift> {
   claim if succeeds {
     sheet.read(text, required_headings) returns file and matches_rows(result, file, file.rows, day)
@@ -30,14 +32,7 @@ pub fn read(text: Str, day: Span) -> List<Shift> {
   }
 
   file = sheet.read(text, required_headings)
-  name_column = file.column("name")
-  shift_column = file.column("shift")
-  available_column: Int? = if file.headings.has("available") {
-    file.column("available")
-  } else {
-    none
-  }
-
+  columns = columns_of(file)
   labels = file.written_headings.map(heading => break_label(heading))
   var shifts = List<Shift>(), worked = Map<Text, List<Span>>()
   for at, row in file.rows {
@@ -48,12 +43,11 @@ pub fn read(text: Str, day: Span) -> List<Shift> {
       worked.get(earlier.person) is some(known) and known.has(earlier.span)
     }
 
-    var shift = read_shift(row, name_column, shift_column, available_column, day)
+    var shift = read_shift(row, columns, day)
     for column, cell in row.cells {
       invariant matches_break_cells(shift, break_cells(file, row, column))
 
-      if column == name_column or column == shift_column or column == available_column { continue }
-      if cell.is_empty() { continue }
+      if not columns.is_for_breaks(column) or cell.is_empty() { continue }
       shift.breaks.push(read_break(cell, labels[column], shift, row.line))
     }
 
@@ -69,21 +63,30 @@ pub fn read(text: Str, day: Span) -> List<Shift> {
   shifts
 }
 
+fn columns_of(file: Sheet) -> Columns {
+  proved require file.headings.has("name") and file.headings.has("shift")
+
+  Columns {
+    name: file.column("name"),
+    shift: file.column("shift"),
+    available: if file.headings.has("available") { file.column("available") } else { none },
+  }
+}
+
+// Every other column holds breaks, so that a heading that we don't know can't hide one.
+fn Columns.is_for_breaks(self, column: Int) -> Bool {
+  column != @name and column != @shift and column != @available
+}
+
 // The shift has no breaks yet.
-fn read_shift(
-  row: Row,
-  name_column: Int,
-  shift_column: Int,
-  available_column: Int?,
-  day: Span,
-) -> Shift {
-  name = row.cells[name_column]
+fn read_shift(row: Row, columns: Columns, day: Span) -> Shift {
+  name = row.cells[columns.name]
   person = person_named(name)
   if person.is_empty() {
     fail Mistake { line: row.line, message: "the name is missing" }
   }
 
-  cell = row.cells[shift_column]
+  cell = row.cells[columns.shift]
   written = clock.parse_span(cell)
     else fail Mistake { line: row.line, message: "\"{cell}\" isn't a shift such as 09:00-17:30" }
   if looks_like_12_hour_time(written) {
@@ -92,7 +95,7 @@ fn read_shift(
   }
 
   span = written.first_from(day.end - clock.minutes_per_day)
-  available = if available_column is some(column) {
+  available = if columns.available is some(column) {
     read_available(row.cells[column], span, row.line)
   } else {
     span
@@ -101,9 +104,11 @@ fn read_shift(
   Shift { name, person, span, available, breaks: [] }
 }
 
-// 9:00-5:00 is read as a span from 9:00 to 29:00, which would keep its agent on duty all night.
+// 9:00-5:00 is read as running past midnight, which would keep its agent on duty all night. A
+// 12-hour clock could show both of its times, so it probably ends in the afternoon.
 fn looks_like_12_hour_time(written: Span) -> Bool {
-  written.start < 13 * 60 and written.end >= 25 * 60
+  end_on_next_day = written.end - clock.minutes_per_day
+  twelve_hour_times.has(written.start) and twelve_hour_times.has(end_on_next_day)
 }
 
 fn read_available(cell: Str, shift: Span, line: Int) -> Span {
