@@ -1,5 +1,5 @@
 // Suggests whom to ask to stay on or come early, one block of time after another.
-part overtime_choices, overtime_proofs
+part overtime_taken_proofs, overtime_proofs
 
 import ./clock { Span }
 import ./coverage { Coverage, Minute, headcount, is_on_duty }
@@ -45,6 +45,10 @@ pub fn suggest(coverage: Coverage, limits: Limits) -> List<Request> {
   claim asks_only_for_free_time(coverage.shifts, result)
 
   (shifts, day) = (coverage.shifts, coverage.day)
+
+  // Testing each end's minimum once is enough, since it's judged by `coverage`, which the loop
+  // never changes. Later blocks come singly and only with some relief, so each has a short minute
+  // too.
   var ends = ends_of(shifts).filter(end => needs_each_block(coverage, end.extension(limits)))
   var workdays = workdays_of(shifts), unspent: Int = limits.budget
   var lacking = coverage.minutes.map(minute => minute.shortage())
@@ -218,30 +222,23 @@ fn Workday.has_room_for(self, added: Span, limits: Limits) -> Bool {
     and not @spans.any(span => span.overlaps(added))
 }
 
-fn End.next_block(self) -> Span {
-  start = match @side {
-    :early => @time - (@blocks + 1) * block_minutes
-    :late => @time + @blocks * block_minutes
+// The time that's from `near` to `far` minutes beyond this end of the shift.
+fn End.beyond(self, near: Int, far: Int) -> Span {
+  match @side {
+    :early => Span { start: @time - far, end: @time - near }
+    :late => Span { start: @time + near, end: @time + far }
   }
+}
 
-  Span { start, end: start + block_minutes }
+fn End.next_block(self) -> Span {
+  @beyond(@blocks * block_minutes, (@blocks + 1) * block_minutes)
 }
 
 // What the end gains if its next block is picked. The first brings the whole minimum with it.
 fn End.extension(self, limits: Limits) -> Span {
-  if @blocks > 0 { return @next_block() }
-
-  match @side {
-    :early => Span { start: @time - limits.min_request, end: @time }
-    :late => Span { start: @time, end: @time + limits.min_request }
-  }
+  if @blocks > 0 { @next_block() } else { @beyond(0, limits.min_request) }
 }
 
 fn End.request(self) -> Request {
-  span = match @side {
-    :early => Span { start: @time - @blocks * block_minutes, end: @time }
-    :late => Span { start: @time, end: @time + @blocks * block_minutes }
-  }
-
-  Request { shift: @shift, side: @side, span }
+  Request { shift: @shift, side: @side, span: @beyond(0, @blocks * block_minutes) }
 }

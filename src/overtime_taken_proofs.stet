@@ -1,4 +1,4 @@
-// What holds whichever of the moves and requests a shift lead takes.
+// Proofs of what holds whichever of the moves and requests a shift lead takes.
 part of overtime
 
 // The roster with each request as one more shift.
