@@ -1,5 +1,5 @@
 // Suggests whom to ask to stay on or come early, one block of time after another.
-part overtime_taken_proofs, overtime_proofs
+part overtime_proofs, overtime_taken_proofs
 
 import ./clock { Span }
 import ./coverage { Coverage, Minute, headcount, is_on_duty }
@@ -55,6 +55,7 @@ pub fn suggest(coverage: Coverage, limits: Limits) -> List<Request> {
 
   while unspent >= block_minutes {
     invariant unspent >= 0 and 15 * ends.sum(end => end.blocks) + unspent == limits.budget
+    invariant spares_everyone(limits.longest_day, shifts, ends)
 
     at = best_end(coverage, limits, ends, workdays, lacking, unspent) else break
     added = ends[at].extension(limits)
