@@ -87,6 +87,9 @@ spec fn holds_breaks(heading: Str) -> Bool {
 
 // The cells in the row's first `columns` that hold breaks, and are filled in.
 spec fn break_cells(file: Sheet, row: Row, columns: Int) -> [Text] {
+  // Without this, the proof of `read` needs a long search.
+  claim every cell in result { row.cells.has(cell) }
+
   if columns <= 0 { return [] }
 
   earlier = break_cells(file, row, columns - 1)
