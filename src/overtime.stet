@@ -200,11 +200,12 @@ fn best_end(
     }
 
     shift = coverage.shifts[end.shift]
-    (block, added) = (end.next_block(), end.extension(limits))
+    added = end.extension(limits)
     if added.length() > unspent { continue }
     if not shift.available.contains(added) or not day.contains(added) { continue }
 
     workday = workdays[shift.person]
+    block = end.next_block()
     relief = lacking[block.start - day.start..block.end - day.start].sum()
     candidate = Candidate { end: at, relief, has_overtime: workday.has_overtime }
     if candidate.beats(best) and workday.has_room_for(added, limits) { best = candidate }
@@ -223,17 +224,17 @@ fn Workday.has_room_for(self, added: Span, limits: Limits) -> Bool {
     and not @spans.any(span => span.overlaps(added))
 }
 
-// The time that's from `near` to `far` minutes beyond this end of the shift.
-fn End.beyond(self, near: Int, far: Int) -> Span {
-  match @side {
-    :early => Span { start: @time - far, end: @time - near }
-    :late => Span { start: @time + near, end: @time + far }
+// The `length` minutes that lie `gap` minutes beyond this end of the shift.
+fn End.beyond(self, gap: Int, length: WholeBlocks) -> Span {
+  start = match @side {
+    :early => @time - gap - length
+    :late => @time + gap
   }
+
+  Span { start, end: start + length }
 }
 
-fn End.next_block(self) -> Span {
-  @beyond(@blocks * block_minutes, (@blocks + 1) * block_minutes)
-}
+fn End.next_block(self) -> Span { @beyond(@blocks * block_minutes, block_minutes) }
 
 // What the end gains if its next block is picked. The first brings the whole minimum with it.
 fn End.extension(self, limits: Limits) -> Span {
