@@ -1,5 +1,5 @@
-// A slow, plain model of the rules in SPEC.md and NOTES.md. It goes minute by minute, and takes
-// only record types from the code that it checks.
+// A slow, plain model of the rules in SPEC.md, README.md and NOTES.md. It goes minute by minute,
+// and takes only record types from the code that it checks.
 import ./clock { Span }
 import ./moves { Move }
 import ./overtime { Limits, Request, Side }
